@@ -1,0 +1,74 @@
+// A version of the story: the ways in which it differs from the book.
+import ./words { Origin, Role, role_of }
+
+// A line that can come or go. Dad can skip one of the book's, or bring in a visitor from work.
+pub table Passage | origin: Origin    | about: Str {
+  packing         | :book             | "packing something to eat"
+  lighting        | :book             | "taking a light"
+  scarf           | :book             | "Granny's scarf"
+  advice          | :book             | "saying please"
+  mat             | :book             | "the mat"
+  teeth           | :book             | "brushing teeth"
+  linda           | :work(:accounts)  | "Linda from Accounts"
+  printer         | :work(:printing)  | "the third-floor printer"
+  gary            | :work(:meetings)  | "Gary from Sales"
+  bus             | :work(:commuting) | "the rail replacement bus"
+}
+
+pub type Change = swap(Role, Text) | leave_out(Passage) | put_in(Passage)
+
+pub type Version { swapped: Map<Role, Text>, told: Map<Passage, Bool> }
+  where swapped.all((role, word) => role_of(word) == role), "has a word that Dad doesn't know"
+
+pub fn Version.book() -> Version {
+  claim every role: Role { result.word(role) == role.printed }
+  claim every passage: Passage { result.tells(passage) == (passage.origin is :book) }
+
+  Version { swapped: Map(), told: Map() }
+}
+
+pub fn Version.word(self, role: Role) -> Str { @swapped.get(role) else role.printed }
+
+pub fn Version.tells(self, passage: Passage) -> Bool {
+  @told.get(passage) else (passage.origin is :book)
+}
+
+pub fn Version.after(self, change: Change) -> Version {
+  // A change takes effect, and leaves every other word and line as it was.
+  claim every role: Role {
+    if change is :swap(changed, word) and changed == role {
+      result.word(role) == word
+    } else {
+      result.word(role) == @word(role)
+    }
+  }
+
+  claim every passage: Passage {
+    result.tells(passage)
+      == (change == :put_in(passage) or (@tells(passage) and change != :leave_out(passage)))
+  }
+
+  var next = self
+  match change {
+    :swap(role, word) => next.swapped[role] = word
+    :leave_out(passage) => next.told[passage] = false
+    :put_in(passage) => next.told[passage] = true
+  }
+
+  next
+}
+
+pub const all_changes: List<Change> = words.vocabulary.map(
+  word => Change.swap(word.role, word.text)
+) + Passage.all.flat_map(passage => [Change.leave_out(passage), Change.put_in(passage)])
+
+test "changes pile up, and the latest one to a role wins" {
+  ours = Version.book()
+    .after(:swap(:beast, "wagon"))
+    .after(:leave_out(:scarf))
+    .after(:put_in(:linda))
+    .after(:swap(:beast, "flagon"))
+  expect ours.word(:beast) == "flagon" and ours.word(:hero) == "mouse"
+  expect ours.tells(:linda) and ours.tells(:mat)
+  expect not ours.tells(:scarf) and not ours.tells(:gary)
+}
