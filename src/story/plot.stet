@@ -75,3 +75,28 @@ pub fn Plot.warmth(self) -> Warmth {
   if @sinks() or (@peak is :fountain and not @has(:bus)) { return :wet }
   if @has(:scarf) and @toll() is not :scarf { :scarf } else { :bare }
 }
+
+pub fn Plot.sneezes(self) -> Bool { @warmth() is :wet | :bare }
+
+// How Mabel cures the beast's fear. A hint is shown for an ending that hasn't been heard.
+pub table Ending | title: Str             | hint: Str {
+  night_light    | "The Night Light"      | "The book has a good use for a lamp."
+  lodger         | "The Lodger"           | "What if Mabel had brought no light at all?"
+  shepherd       | "The Shepherd"         | "What if her light were woollier?"
+  all_clear      | "All Clear"            | "What if she had a light, and he were afraid of something else?"
+  airmail        | "Airmail"              | "What if she had something that you could stick on a parcel?"
+  last_bus       | "The Last Bus"         | "What if she had no light, and Dad's journey home came along?"
+  downhill       | "Downhill All the Way" | "What would somebody with wheels want most?"
+  refund         | "The Refund"           | "What if he were afraid of something that Linda could fix?"
+}
+
+pub fn Plot.ending(self) -> Ending {
+  if @fear is :audit and @has(:linda) { return :refund }
+  match @light {
+    some(:lamp) | some(:laptop) => if @fear is :dark { :night_light } else { :all_clear }
+    some(:lamb) => :shepherd
+    some(:stamp) => :airmail
+    some(:ramp) if @beast is :wagon => :downhill
+    some(:ramp) | none => if @has(:bus) { :last_bus } else { :lodger }
+  }
+}

@@ -1,4 +1,4 @@
-import /src/version { Change }
+import /src/version { Change, all_changes }
 import /src/words { role_of }
 import /src/helpers { any_version, version_with }
 
@@ -28,6 +28,21 @@ test "a visitor, or the scarf, is only mentioned if it has come into the story" 
   }
 }
 
+test "every change to the book matters again after the line where it's made" {
+  book = tell(Version.book())
+  var changes_that_matter = 0
+  for change in all_changes {
+    ours = tell(version_with([change]))
+    if ours == book { continue }
+    changes_that_matter += 1
+    new_lines = ours.count(line => not book.has(line))
+    expect new_lines >= if change is :leave_out(_) { 1 } else { 2 }
+  }
+
+  // Of each role's words, and of each passage's two states, one is the book's own.
+  expect changes_that_matter == all_changes.size - words.Role.all.size - version.Passage.all.size
+}
+
 test "a dragon who is now a wagon leaves wheel ruts" {
   text = text_with([:swap(:beast, "wagon")])
   expect text.contains("following the wheel ruts") and not text.contains("scorch")
@@ -44,4 +59,27 @@ test "a coat sinks unless a moose carries it, and a towel dries her" {
   expect text_with([coat]).contains("so wet")
   expect not text_with([coat, :swap(:hero, "moose")]).contains("so wet")
   expect text_with([coat, :swap(:guide, "towel")]).contains("warm and dry")
+}
+
+test "the ending follows from the slips" {
+  (changes, ending): (List<Change>, plot.Ending) = each(
+    ([], :night_light),
+    ([:leave_out(:lighting)], :lodger),
+    ([:swap(:light, "ramp")], :lodger),
+    ([:swap(:light, "ramp"), :swap(:beast, "wagon")], :downhill),
+    ([:swap(:light, "lamb")], :shepherd),
+    ([:swap(:light, "lamb"), :leave_out(:lighting)], :lodger),
+    ([:swap(:light, "stamp")], :airmail),
+    ([:swap(:fear, "audit")], :all_clear),
+    ([:swap(:fear, "audit"), :put_in(:linda)], :refund),
+    ([:leave_out(:lighting), :put_in(:bus)], :last_bus),
+  )
+  expect Plot(version_with(changes)).ending() == ending
+}
+
+test "they share whatever the troll didn't take" {
+  expect text_with([]).contains("the other half of the cake")
+  expect text_with([:put_in(:linda)]).contains("a whole cake")
+  expect not text_with([:swap(:snack, "rake")]).contains("shared")
+  expect text_with([:swap(:snack, "rake"), :put_in(:linda)]).contains("shared the rake")
 }
