@@ -1,0 +1,94 @@
+// Which slips Dad can make on a line, and how likely each is.
+import random { Rng }
+import ./story/story { tell }
+import ./version { Change, Version, all_changes }
+import ./words { Origin, Workday, vocabulary }
+
+pub const asleep = 1000
+pub type Sleepiness = Int where 0 <= it <= asleep
+
+// Why Dad slips, and its chance in percent on a line that allows it, from wide awake to asleep.
+// With `page`, he reads what's printed where the agreed version has something else.
+pub table Cause | when_awake: Int | when_asleep: Int {
+  work          | 20              | 90
+  page          | 15              | 20
+  skip          | 5               | 70
+  sound         | 25              | 80
+}
+
+fn Cause.percent(self, sleepiness: Sleepiness) -> Int {
+  @when_awake + (@when_asleep - @when_awake) * sleepiness / asleep
+}
+
+pub data Slip { change: Change, cause: Cause }
+
+// Whether line `at` is the first that the change alters. Dad can make a slip there and nowhere
+// else, so the child always gets to hear it, and it can't contradict an earlier line.
+pub fn first_shows_at(agreed: [Text], changed: [Text], at: Size) -> Bool {
+  at < agreed.size
+    and at < changed.size
+    and changed[at] != agreed[at]
+    and changed[..at] == agreed[..at]
+}
+
+fn origin_of(text: Str) -> Origin {
+  vocabulary.first_where(word => word.text == text)?.origin else panic("not one of Dad's words")
+}
+
+fn cause_of_saying(origin: Origin, today: Workday) -> Cause? {
+  match origin {
+    :book => :page
+    :sound => :sound
+    :work(day) => if day == today { :work } else { none }
+  }
+}
+
+// Returns none if nothing would put this change into Dad's head tonight.
+fn cause_of(change: Change, agreed: Version, today: Workday) -> Cause? {
+  match change {
+    :swap(role, word) => match (origin_of(agreed.word(role)), origin_of(word)) {
+      (:work(_), :sound) => none  // A wagon sounds like a dragon, but not like a manager.
+      (_, origin) => cause_of_saying(origin, today)
+    }
+    :put_in(passage) => cause_of_saying(passage.origin, today)
+    :leave_out(passage) => if passage.origin is :book { :skip } else { :page }
+  }
+}
+
+fn possible(agreed: Version, at: Size, today: Workday) -> List<Slip> {
+  claim every slip in result {
+    first_shows_at(tell(agreed), tell(agreed.after(slip.change)), at)
+  }
+
+  lines = tell(agreed)
+  var slips = List<Slip>()
+  for change in all_changes {
+    cause = cause_of(change, agreed, today) else continue
+    if first_shows_at(lines, tell(agreed.after(change)), at) { slips.push(Slip { change, cause }) }
+  }
+
+  slips
+}
+
+// Returns the slip that Dad makes on line `at`, or none if he gets it right.
+pub fn choose(
+  agreed: Version,
+  at: Size,
+  today: Workday,
+  sleepiness: Sleepiness,
+  edit rng: Rng,
+) -> Slip? {
+  claim if result is some(slip) {
+    first_shows_at(tell(agreed), tell(agreed.after(slip.change)), at)
+  }
+
+  slips = possible(agreed, at, today)
+  for cause in Cause.all {
+    caused = slips.filter(slip => slip.cause == cause)
+    if caused.size > 0 and rng.below(100) < cause.percent(sleepiness) {
+      return caused[rng.below(caused.size)]
+    }
+  }
+
+  none
+}
