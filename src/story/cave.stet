@@ -86,7 +86,7 @@ pub fn cheering_him_up(plot: Plot, edit lines: List<Text>) {
 }
 
 pub fn curing_his_fear(plot: Plot, edit lines: List<Text>) {
-  Plot { home, prize, beast, peak, hoard, fear, .. } = plot
+  Plot { home, prize, peak, hoard, fear, .. } = plot
   light = if plot.light is some(:laptop) { "laptop" } else { "lamp" }
   (idea, outcome) = match plot.ending() {
     :night_light => (

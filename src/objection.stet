@@ -1,0 +1,124 @@
+// Understands what the child says about a line, and judges it against the agreed version.
+import ./version { Change, Passage, Version }
+import ./words { Role, Word, vocabulary }
+
+const not_letters = ascii_set_where(c => c is not 'a'..='z')
+
+// "t" is what's left of the end of "isn't" or "didn't".
+const negations: List<Text> = ["not", "t", "isnt", "wasnt", "didnt", "doesnt", "never"]
+const articles: List<Text> = ["a", "an", "the"]
+const protests: List<Text> = negations + ["no", "n", "nope", "wrong", "wait", "hey", "who", "what"]
+const omissions: List<Text> = ["skip", "skipped", "miss", "missed", "missing", "forgot", "left"]
+
+// The words by which a child might point at a line.
+table cues(passage: Passage) -> Str {
+  :packing  => "pack packed packs packing hungry food"
+  :lighting => "light"
+  :scarf    => "scarf granny"
+  :advice   => "please advice"
+  :mat      => "mat wipe wiped wipes"
+  :teeth    => "teeth brush brushed brushes"
+  :linda    => "linda"
+  :printer  => "printer"
+  :gary     => "gary"
+  :bus      => "bus"
+}
+
+pub fn words_of(text: Str) -> List<Text> {
+  lower = text.lower_ascii()
+  var found = List<Text>()
+  for word in lower.split_in(not_letters) {
+    if not word.is_empty() { found.push(word) }
+  }
+
+  found
+}
+
+// `asked_for` has the story's words that were said, apart from those after a "not".
+pub data Objection { said: List<Text>, asked_for: List<Word> }
+
+fn story_word(text: Str) -> Word? {
+  vocabulary.first_where(word => word.text.trim_suffix("s") == text.trim_suffix("s"))
+}
+
+const punctuation = ascii_set(",.;:!?")
+
+pub fn Objection.new(text: Str) -> Objection {
+  var asked_for = List<Word>()
+  for clause in text.split_in(punctuation) {
+    var is_negated = false
+    for said in words_of(clause) {
+      if not is_negated and story_word(said) is some(word) { asked_for.push(word) }
+      if not articles.has(said) { is_negated = negations.has(said) }
+    }
+  }
+
+  Objection { said: words_of(text), asked_for }
+}
+
+fn Objection.uses_any(self, choices: [Text]) -> Bool { @said.any(word => choices.has(word)) }
+
+pub fn Objection.asks_for(self, text: Str) -> Bool { @asked_for.any(word => word.text == text) }
+
+fn Objection.is_complaint(self) -> Bool {
+  @uses_any(protests) or @uses_any(omissions) or not @asked_for.is_empty()
+}
+
+fn Objection.wants_back(self, passage: Passage, line: Str) -> Bool {
+  @uses_any(protests)
+    or @uses_any(omissions)
+    or @uses_any(words_of(cues(passage)))
+    or words_of(line).any(word => @asks_for(word))
+}
+
+// "Linda?!" is a complaint, but "I like Linda" isn't.
+fn Objection.wants_out(self, passage: Passage, line: Str) -> Bool {
+  names = words_of(cues(passage))
+  (@uses_any(protests) and not @uses_any(omissions))
+    or (@uses_any(names) and @said.all(word => names.has(word) or articles.has(word)))
+    or @said == words_of(line)
+}
+
+pub type Verdict =
+  | right
+  | misremembered(Role)  // The child asked for a word that isn't the agreed one.
+  | unclear              // Dad did slip, but the child hasn't said how it should go.
+  | no_slip
+  | chatter  // It wasn't a correction at all.
+
+// Whether the word is in the agreed version, or the child may only be quoting Dad's slip.
+fn is_fair(word: Word, agreed: Version, slip: Change?) -> Bool {
+  agreed.word(word.role) == word.text or (slip is some(:swap(_, spoken)) and spoken == word.text)
+}
+
+// `line` is what Dad should have read.
+pub fn Objection.judge(self, agreed: Version, slip: Change?, line: Str) -> Verdict {
+  // A line that was read as agreed can't be corrected, whatever the book says.
+  claim if slip is none { result is not :right }
+
+  // A swapped word is put right by asking for the agreed word, and for none that's neither agreed
+  // nor what Dad just said.
+  claim if slip is some(:swap(role, spoken)) {
+    (result is :right)
+      == ((any word in @asked_for { word.text == agreed.word(role) })
+        and every word in @asked_for { word.text == agreed.word(word.role) or word.text == spoken })
+  }
+
+  // A child who only asks for agreed words is never told that she has misremembered.
+  claim if result is :misremembered(role) {
+    any word in @asked_for { word.role == role and word.text != agreed.word(role) }
+  }
+
+  if @asked_for.first_where(word => not is_fair(word, agreed, slip)) is some(unfair) {
+    return :misremembered(unfair.role)
+  }
+
+  change = slip else return if @is_complaint() { :no_slip } else { :chatter }
+  is_right = match change {
+    :swap(role, _) => @asks_for(agreed.word(role))
+    :leave_out(passage) => @wants_back(passage, line)
+    :put_in(passage) => @wants_out(passage, line)
+  }
+
+  if is_right { :right } else if @is_complaint() { :unclear } else { :chatter }
+}

@@ -1,0 +1,81 @@
+import ./helpers { any_version, version_with }
+import ./story/story { tell }
+
+fn beast(word: Str) -> Change { :swap(:beast, word) }
+
+fn verdict(kept: [Change], slip: Change?, said: Str) -> Verdict {
+  Objection(said).judge(version_with(kept), slip, "She packed a cake, in case she got hungry.")
+}
+
+test "there are many ways to ask for the right word" {
+  said = each(
+    "dragon",
+    "DRAGON!!",
+    "No, it's a dragon",
+    "dragons",
+    "not a wagon, a dragon",
+    "wagon? It’s dragon",
+    "no it's not, dragon",
+  )
+  expect verdict([], beast("wagon"), said) == :right
+}
+
+test "a swapped word needs more than a protest" {
+  said = each(
+    "no",
+    "That's not how it goes!",
+    "wagon?",
+    "you skipped a bit",
+    "it isn't a dragon",
+    "mouse",
+  )
+  expect verdict([], beast("wagon"), said) == :unclear
+}
+
+test "listing every rhyme doesn't work" {
+  expect verdict([], beast("wagon"), "dragon flagon") == :misremembered(:beast)
+}
+
+test "once the wagon is agreed, the book's dragon is wrong" {
+  kept = [beast("wagon")]
+  expect verdict(kept, none, "dragon") == :misremembered(:beast)
+  expect verdict(kept, beast("flagon"), "dragon") == :misremembered(:beast)
+  expect verdict(kept, beast("flagon"), "wagon") == :right
+  expect verdict(kept, beast("dragon"), "wagon") == :right
+  expect verdict(kept, beast("dragon"), "dragon, not wagon") == :unclear
+}
+
+test "a skipped line comes back for a protest, or for something that's in it" {
+  said = each("no!", "You skipped a bit", "the cake", "she packs first")
+  expect verdict([], :leave_out(:packing), said) == :right
+  expect verdict([], :leave_out(:packing), "you forgot the rake") == :misremembered(:snack)
+  expect verdict([], :leave_out(:packing), "dragon") == :unclear
+}
+
+test "a visitor leaves for a protest, but not for a welcome" {
+  said = each("no", "Linda?!", "who's Linda?", "Linda isn't in it")
+  expect verdict([], :put_in(:linda), said) == :right
+  expect verdict([], :put_in(:linda), "I like Linda") == :chatter
+  expect verdict([], :put_in(:linda), "you skipped a bit") == :unclear
+}
+
+test "a line that was read properly stands" {
+  expect verdict([], none, each("no", "dragon", "you skipped a bit")) == :no_slip
+  expect verdict([], none, each("I love you", "🐉", "12")) == :chatter
+}
+
+test "reciting the agreed line puts any slip right" (seed: Int) {
+  agreed = any_version(seed)
+  lines = tell(agreed)
+  for change in version.all_changes {
+    changed = tell(agreed.after(change))
+    if changed == lines { continue }
+    var at = 0
+    while changed[at] == lines[at] { at += 1 }
+    expect Objection(lines[at]).judge(agreed, change, lines[at]) == :right
+  }
+}
+
+test "nothing that can be typed corrects a line that was read properly" (said: Text, seed: Int) {
+  expect Objection(said).judge(any_version(seed), none, "The end.") != :right
+}
