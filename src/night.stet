@@ -1,0 +1,107 @@
+// One night's reading: where Dad has got to, how sleepy he is, and what has been agreed.
+import random { Rng }
+import ./objection { Objection, Verdict }
+import ./slips { Sleepiness, Slip, asleep, first_shows_at }
+import ./story/story { tell }
+import ./version { Version }
+import ./words { Workday }
+
+// The first two add up to just under `asleep`, so that Dad can only just get through a faultless
+// reading, however long the story has grown.
+const sleepiness_at_start = 150
+const sleepiness_per_story = 840
+const lull_per_kept_slip = 15
+const waking_per_correction = 40
+pub const too_sleepy_to_leave = 800
+
+pub type Outcome =
+  | dozed_off  // He fell asleep before the end.
+  | stayed     // He got to the end, and fell asleep there.
+  | left       // He got to the end, awake enough to go back to work.
+
+pub type Night {
+  pub readonly agreed: Version,
+  pub readonly today: Workday,
+  pub readonly at: Size = 0,        // The line that Dad has just read.
+  pub readonly slip: Slip? = none,  // His slip in that line, until it's corrected or kept.
+  pub readonly sleepiness: Sleepiness = sleepiness_at_start,
+  pub readonly outcome: Outcome? = none,
+  rng: Rng,
+}
+  claim @at < tell(@agreed).size
+  claim if @slip is some(slip) {
+    first_shows_at(tell(@agreed), tell(@agreed.after(slip.change)), @at)
+  }
+
+// Dad opens the book, and reads the first line.
+pub fn Night.new(take agreed: Version, today: Workday, take rng: Rng) -> Night {
+  claim identical(result.agreed, old agreed)
+
+  slip = slips.choose(agreed, 0, today, sleepiness_at_start, edit rng)
+  Night { agreed, today, slip, rng }
+}
+
+pub fn Night.agreed_line(self) -> Text { tell(@agreed)[@at] }
+
+pub fn Night.spoken_line(self) -> Text {
+  if @slip is some(slip) { tell(@agreed.after(slip.change))[@at] } else { @agreed_line() }
+}
+
+pub fn Night.lines_left(self) -> Int { tell(@agreed).size - 1 - @at }
+
+// The child says nothing, so the line stands and Dad reads on if he can.
+pub fn Night.let_pass(edit self) {
+  require @outcome is none
+
+  // His slip, if there was one, is the only change to the agreed version.
+  claim if old @slip is some(slip) {
+    identical(@agreed, (old @agreed).after(slip.change))
+  } else {
+    identical(@agreed, old @agreed)
+  }
+
+  // The story now has this line just as it was heard, and every earlier line as it was.
+  claim tell(@agreed)[old @at] == (old self).spoken_line()
+  claim tell(@agreed)[..old @at] == tell(old @agreed)[..old @at]
+
+  var lull = 0
+  if @slip.take() is some(slip) {
+    @agreed = @agreed.after(slip.change)
+    lull = lull_per_kept_slip
+  }
+
+  line_count = tell(@agreed).size
+  if @at + 1 == line_count {
+    @outcome = if @sleepiness >= too_sleepy_to_leave { :stayed } else { :left }
+    return
+  }
+
+  @at += 1
+  @sleepiness = min(@sleepiness + sleepiness_per_story / line_count + lull, asleep)
+  if @sleepiness == asleep {
+    @outcome = :dozed_off
+  } else {
+    @slip = slips.choose(@agreed, @at, @today, @sleepiness, edit @rng)
+  }
+}
+
+pub fn Night.correct(edit self, objection: Objection) -> Verdict {
+  claim result == objection.judge(old @agreed, (old @slip)?.change, (old self).agreed_line())
+
+  // No correction changes the agreed version, or loses Dad's place.
+  claim identical(@agreed, old @agreed) and @at == old @at
+
+  claim if result is :right {
+    @slip is none and (@sleepiness < old @sleepiness or @sleepiness == 0)
+  } else {
+    identical(self, old self)
+  }
+
+  verdict = objection.judge(@agreed, @slip?.change, @agreed_line())
+  if verdict is :right {
+    @slip = none
+    @sleepiness = max(@sleepiness - waking_per_correction, 0)
+  }
+
+  verdict
+}

@@ -1,0 +1,85 @@
+import ./helpers { any_version }
+import ./story/plot { Ending, Plot }
+
+// Plays to the end as a child who corrects this share of the slips. Returns the lines that stood.
+fn Night.play(edit self, percent_corrected: Int) -> List<Text> {
+  var heard = List<Text>(), owed = 0
+  while @outcome is none {
+    if @slip is not none { owed += percent_corrected }
+    if owed >= 100 {
+      owed -= 100
+      expect @correct(Objection(@agreed_line())) == :right
+    }
+
+    heard.push(@spoken_line())
+    @let_pass()
+  }
+
+  heard
+}
+
+type Percent = Int where 0 <= it <= 100
+
+test "what was heard tonight is the agreed version, line for line" (
+  seed: Int,
+  today: Workday,
+  percent: Percent,
+) {
+  var night = Night(any_version(seed), today, random.new(seed))
+  heard = night.play(percent)
+  lines = tell(night.agreed)
+  expect heard == lines[..heard.size]
+  expect (heard.size < lines.size) == (night.outcome == :dozed_off)
+}
+
+test "a child who corrects every slip hears the whole story, unchanged" (
+  seed: Int,
+  today: Workday,
+) {
+  agreed = any_version(seed)
+  var night = Night(agreed, today, random.new(seed))
+  expect night.play(100) == tell(agreed)
+  expect night.agreed == agreed
+}
+
+test "a right correction wakes Dad once, and a wrong one leaves the slip to try again" {
+  var night = Night {
+    agreed: Version.book(),
+    today: :accounts,
+    at: 5,
+    sleepiness: 500,
+    rng: random.new(1),
+    slip: Slip { change: :swap(:beast, "wagon"), cause: :sound },
+  }
+
+  expect night.correct(Objection("flagon")) == :misremembered(:beast)
+  expect night.sleepiness == 500 and night.spoken_line().ends_with("wagon.")
+  expect night.correct(Objection("dragon")) == :right
+  expect night.correct(Objection("dragon")) == :no_slip
+  expect night.sleepiness == 460 and night.spoken_line().ends_with("dragon.")
+}
+
+test "how much the child corrects mostly decides how the night ends" {
+  (percent, outcome): (Int, Outcome) = each((0, :dozed_off), (40, :stayed), (100, :left))
+  var matches = 0
+  for seed in 0..40 {
+    var night = Night(Version.book(), Workday.all[seed % 4], random.new(seed))
+    _ = night.play(percent)
+    if night.outcome == outcome { matches += 1 }
+  }
+
+  expect matches >= 32
+}
+
+test "every ending turns up, over enough nights" {
+  var agreed = Version.book(), heard = Set<Ending>()
+  for number in 0..2000 {
+    var night = Night(agreed, Workday.all[number % 4], random.new(number))
+    _ = night.play(50)
+    agreed = night.agreed
+    if night.outcome != :dozed_off { heard.add(Plot(agreed).ending()) }
+    if heard.size == Ending.all.size { break }
+  }
+
+  expect heard.size == Ending.all.size
+}
