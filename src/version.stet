@@ -62,6 +62,18 @@ pub const all_changes: List<Change> = words.vocabulary.map(
   word => Change.swap(word.role, word.text)
 ) + Passage.all.flat_map(passage => [Change.leave_out(passage), Change.put_in(passage)])
 
+fn Version.has(self, change: Change) -> Bool {
+  match change {
+    :swap(role, word) => @word(role) == word
+    :leave_out(passage) => not @tells(passage)
+    :put_in(passage) => @tells(passage)
+  }
+}
+
+pub fn Version.changes_since(self, earlier: Version) -> List<Change> {
+  all_changes.filter(change => @has(change) and not earlier.has(change))
+}
+
 test "changes pile up, and the latest one to a role wins" {
   ours = Version.book()
     .after(:swap(:beast, "wagon"))
@@ -71,4 +83,6 @@ test "changes pile up, and the latest one to a role wins" {
   expect ours.word(:beast) == "flagon" and ours.word(:hero) == "mouse"
   expect ours.tells(:linda) and ours.tells(:mat)
   expect not ours.tells(:scarf) and not ours.tells(:gary)
+  expect ours.changes_since(Version.book())
+    == [:swap(:beast, "flagon"), :leave_out(:scarf), :put_in(:linda)]
 }
