@@ -48,7 +48,7 @@ pub fn Version.after(self, change: Change) -> Version {
       == (change == :put_in(passage) or (@tells(passage) and change != :leave_out(passage)))
   }
 
-  var next = self
+  var next = copy self
   match change {
     :swap(role, word) => next.swapped[role] = word
     :leave_out(passage) => next.told[passage] = false

@@ -1,0 +1,200 @@
+// The conversation: takes each line that the child types, and returns the lines to print.
+import random { Rng }
+import ./layout { paragraph }
+import ./memory { Memory }
+import ./night { Night, Outcome }
+import ./objection { Objection }
+import ./patter { Droop }
+import ./story/plot { Ending, Plot }
+import ./words { Workday }
+
+const help = """
+  Dad reads a line at a time, and gets sleepier as he goes. After each line:
+
+    Enter        let it pass. If he slipped, that's how it goes from now on
+    dragon!      give him the right word, which wakes him a little
+    no!          object to a line that he has skipped, or made up
+    think        remember how this line is supposed to go
+    hints        have his slips pointed out, or stop having them pointed out
+    ours, book   read the version agreed so far, or the original
+    help, quit   see this again, or stop for tonight
+
+  At ten z's he's asleep. Get him to the end with eight or nine, and he'll stay.
+
+  """
+
+type Request = listen | think | hints | ours | book | help | quit | object
+
+table request(typed: Str) -> Request {
+  "" or "y" or "yes" or "ok" or "okay" or "go on" or "keep" or "keep it" => :listen
+  "think"           => :think
+  "hint" or "hints" => :hints
+  "ours"            => :ours
+  "book"            => :book
+  "help" or "?"     => :help
+  "q" or "quit" or "exit" or "goodnight" or "good night" => :quit
+  else              => :object
+}
+
+fn understand(typed: Str) -> Request {
+  lower = typed.trim().lower_ascii()
+  bare = lower.trim_chars(ascii_set(".!"))
+
+  // A lone "!" mustn't be taken for silence, which would keep the slip.
+  request(if bare.is_empty() { lower } else { bare })
+}
+
+fn aside(text: Str) -> Text { paragraph("    ", "({text})") }
+
+pub type Bedroom {
+  before: Memory,
+  night: Night,
+  shows_hints: Bool,
+  deepest_droop: Droop = :upright,
+  corrections: Size = 0,
+  has_quit: Bool = false,
+}
+
+pub fn Bedroom.new(take before: Memory, take rng: Rng) -> Bedroom {
+  // Tonight starts from the version that Dad remembers.
+  claim identical(result.night.agreed, old before.agreed)
+
+  today = Workday.all[before.nights % Workday.all.size]
+  night = Night(before.agreed, today, rng)
+  Bedroom { shows_hints: before.endings.is_empty(), before, night }
+}
+
+pub fn Bedroom.is_over(self) -> Bool { @has_quit or @night.outcome is not none }
+
+// What Dad would remember tomorrow if tonight stopped here.
+pub fn Bedroom.memory(self) -> Memory {
+  claim identical(result.agreed, @night.agreed)
+
+  var endings = @before.endings
+  if @night.outcome is some(:stayed | :left) { endings.add(Plot(@night.agreed).ending()) }
+  Memory { nights: @before.nights + 1, agreed: @night.agreed, endings }
+}
+
+pub fn Bedroom.opening(self) -> Text {
+  var text = "THAT'S NOT HOW IT GOES: night {@before.nights + 1}\n\n"
+  text += if @before.nights == 0 { help } else { "Press Enter to listen, or type help.\n" }
+  text += "\n" + paragraph("", patter.arrival(@night.today))
+  text += paragraph("", patter.recollection(@night.agreed))
+  text + "\n" + @reading()
+}
+
+pub fn Bedroom.respond(edit self, typed: Str) -> Text {
+  require not @is_over()
+
+  // Nothing that's typed changes the story, unless it lets a slip pass.
+  claim if understand(typed) is :listen and old @night.slip is some(slip) {
+    identical(@night.agreed, (old @night.agreed).after(slip.change))
+  } else {
+    identical(@night.agreed, old @night.agreed)
+  }
+
+  claim if understand(typed) is :book { result.starts_with(layout.book) }
+
+  match understand(typed) {
+    :listen => @listen()
+    :object => @object(Objection(typed))
+    :think => aside("It goes: {@night.agreed_line()}")
+    :hints => {
+      @shows_hints = not @shows_hints
+      aside(if @shows_hints { "Hints are on." } else { "Hints are off." }) + @reading()
+    }
+    :ours => layout.whole_story(@night.agreed) + "\n" + @reading()
+    :book => layout.book + "\n" + @reading()
+    :help => help + "\n" + @reading()
+    :quit => @quit()
+  }
+}
+
+pub fn Bedroom.quit(edit self) -> Text {
+  @has_quit = true
+  paragraph("", "Your eyes close first. Dad tiptoes out, and treads on a brick.") + @what_changed()
+}
+
+fn Bedroom.dad(self, text: Str) -> Text {
+  paragraph("Dad {patter.meter(@night.sleepiness)}  ", text)
+}
+
+fn Bedroom.reading(self) -> Text {
+  line = @dad(@night.spoken_line())
+  if @shows_hints and @night.slip is some(slip) {
+    return line + aside(patter.hint(slip.change, @night.agreed))
+  }
+
+  line
+}
+
+fn Bedroom.listen(edit self) -> Text {
+  @night.let_pass()
+
+  // There's nothing to wait for after "The end."
+  if @night.outcome is none and @night.slip is none and @night.lines_left() == 0 {
+    @night.let_pass()
+  }
+
+  if @night.outcome is some(outcome) {
+    last_words = if outcome is :dozed_off { @dad("'And then... the... mmf.'") } else { @reading() }
+    return last_words + @closing(outcome)
+  }
+
+  var text = ""
+  droop = patter.droop(@night.sleepiness)
+  if droop.from > @deepest_droop.from {
+    @deepest_droop = droop
+    text += aside("{droop.sign} {@night.lines_left().with_noun("line", "lines")} to go.")
+  }
+
+  text + @reading()
+}
+
+fn Bedroom.object(edit self, objection: Objection) -> Text {
+  made = @night.slip
+  match @night.correct(objection) {
+    :right => {
+      slip = made else panic("only a slip can be put right")
+      apology = patter.apology(slip, @night.agreed, @corrections)
+      @corrections += 1
+      @dad(apology) + @reading()
+    }
+    :misremembered(role) if made?.change is some(:swap(slipped, _)) and slipped == role =>
+      @dad("'No... that's not how we tell it, either.'")
+    :misremembered(role) => {
+      word = @night.agreed.word(role)
+      @dad("'You mean the {word}. It's always been the {word}.'")
+    }
+    :unclear => @dad("'Mm? How does it go, then?'") + aside("Tell him, or think, or let it pass.")
+    :no_slip => @dad("'That IS how it goes. I could read it in my sleep.'")
+    :chatter => @dad("'Mm-hm.'") + aside("Press Enter to listen, or type help.")
+  }
+}
+
+fn Bedroom.what_changed(self) -> Text {
+  changes = @night.agreed.changes_since(@before.agreed)
+  if changes.is_empty() { return "\nThe story goes just as it did before.\n" }
+
+  var text = "\nThis is how it goes from now on:\n"
+  for change in changes {
+    text += paragraph("  - ", patter.summary(change, @before.agreed))
+  }
+
+  text
+}
+
+fn Bedroom.closing(self, outcome: Outcome) -> Text {
+  var text = "\n" + paragraph("", patter.farewell(outcome).replace("\n", " ")) + @what_changed()
+  if outcome is :dozed_off { return text }
+
+  heard = @memory().endings
+  text += "\nTonight's ending was '{Plot(@night.agreed).ending().title}'."
+  text += " You have heard {heard.size} of the {Ending.all.size}.\n"
+  unheard = Ending.all.filter(ending => not heard.has(ending))
+  if unheard.size > 0 {
+    text += paragraph("", unheard[@before.nights % unheard.size].hint)
+  }
+
+  text
+}

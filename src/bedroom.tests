@@ -1,0 +1,77 @@
+import ./helpers { any_version }
+
+// Returns a first night on which Dad has just said "wagon", and nothing else has been kept.
+fn at_the_wagon() -> Bedroom {
+  for seed in 0..1000 {
+    var room = Bedroom(Memory {}, random.new(seed))
+    for _ in 0..5 { _ = room.respond("") }
+    if room.reading().contains("green wagon") and room.memory() == Memory { nights: 1 } {
+      return room
+    }
+  }
+
+  panic("Dad never says wagon")
+}
+
+test "a slip that's let pass is in the very next line" {
+  var room = at_the_wagon()
+  expect room.respond(each("", "  ", "Yes!", "keep it")).contains("wheel ruts")
+  expect room.respond("no, it's a dragon").contains("It's always been the wagon.")
+  expect room.respond("ours").starts_with("Mabel and the Wagon")
+  expect room.respond("book").starts_with("Mabel and the Dragon")
+  expect room.respond("quit").contains("It's 'wagon' now, and not 'dragon'.")
+  expect room.is_over()
+}
+
+test "Dad asks for the word, and then reads the line again" {
+  var room = at_the_wagon()
+  expect room.respond("That's not how it goes!").contains("How does it go, then?")
+  expect room.respond("flagon").contains("not how we tell it")
+  expect room.respond("think").contains("green dragon")
+  expect room.respond("dragon").ends_with("It had been stolen by a great green dragon.\n")
+  expect room.respond("dragon").contains("That IS how it goes")
+  expect room.respond("").contains("scorch marks")
+}
+
+test "a slip isn't kept until it's let pass" {
+  var room = at_the_wagon()
+  _ = room.respond(each("quit", "!", "...", "?", "ours", "think", "🐉", "no"))
+  expect room.memory().agreed.word(:beast) == "dragon"
+}
+
+test "hints are on until an ending has been heard, and can be switched" {
+  var room = at_the_wagon()
+  expect not room.respond("hints").contains("dragon")
+  expect room.respond("hints").contains("It's supposed to be 'dragon'.")
+  expect not Bedroom(Memory { endings: Set.of([Ending.lodger]) }, random.new(1)).shows_hints
+}
+
+test "an ending only counts if Dad gets to the end" {
+  corrects = each(true, false)
+  var room = Bedroom(Memory {}, random.new(1)), last = ""
+  while not room.is_over() {
+    if corrects { _ = room.respond(room.night.agreed_line()) }
+    last = room.respond("")
+  }
+
+  expect last.contains("The end.") == corrects
+  expect last.contains("'The Night Light'. You have heard 1 of the 8.") == corrects
+  expect room.memory().endings.is_empty() != corrects
+}
+
+test "whatever is typed, the reply is whole lines that fit a terminal" (
+  seed: Int,
+  nights: u8,
+  typed: List<Text>,
+) {
+  var room = Bedroom(Memory { nights, agreed: any_version(seed) }, random.new(seed))
+  var replies: List<Text> = [room.opening()], remaining = copy typed
+  while not room.is_over() {
+    replies.push(room.respond(remaining.pop() else "think"))
+    if not room.is_over() { replies.push(room.respond("")) }
+  }
+
+  for reply in replies {
+    expect reply.ends_with("\n") and reply.lines().all(line => line.size < 80)
+  }
+}
