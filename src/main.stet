@@ -1,25 +1,42 @@
 import cli
 import io
 import random
+import settings
 import ./bedroom { Bedroom }
 import ./layout
-import ./memory { Memory }
+import ./memory
 
 // That's Not How It Goes: a bedtime story, read by a father who is falling asleep.
 data Options {
-  seed: Int?,  // make the same slips for the same replies
+  save: cli.File?,  // keep Dad's memory in this folder
+  seed: Int?,       // make the same slips for the same replies
   command: Command = :play,
 }
 
 type Command =
   | play  // hear tonight's story (the default)
+  | ours  // print the version agreed so far
   | book  // print the original book
 
-Options is cli.Cli { command as "COMMAND" }
+Options is cli.Cli { save as "--save FOLDER", command as "COMMAND" }
 
-fn play(seed: Int?) {
-  var room = Bedroom(Memory {}, random.new(seed else Random.below(Int.max_value())))
-  var input = io.stdin()
+data AlreadyReading {}
+
+fn Options.folder(self) -> Path {
+  @save?.path()
+    else settings.path("XDG_STATE_HOME/bedtime")
+    else settings.path("LOCALAPPDATA/bedtime")
+    else settings.path("HOME/.local/state/bedtime")
+    else fail settings.invalid("HOME", "it isn't set, so name a folder with --save")
+}
+
+fn play(folder: Path, seed: Int) {
+  // The lock lasts all night, or two games would each save over what the other had agreed.
+  io.make_folders(folder)
+  _lock = io.lock("{folder}/", 0s) catch io.Error { reason: :busy, .. } { fail AlreadyReading {} }
+
+  var saved = memory.load(folder)
+  var room = Bedroom(saved, random.new(seed)), input = io.stdin()
   io.write_stdout(room.opening())
   while not room.is_over() {
     reply = if input.read_line() is some(line) {
@@ -28,19 +45,37 @@ fn play(seed: Int?) {
       room.quit()
     }
 
+    // Saving comes first, so that whatever has been printed is remembered however the run ends.
+    if room.memory() != saved {
+      saved = room.memory()
+      memory.save(folder, saved)
+    }
+
     io.write_stdout(reply)
   }
 }
 
 fn run(options: Options) {
   match options.command {
-    :play => play(options.seed)
+    :play => play(options.folder(), options.seed else Random.below(Int.max_value()))
+    :ours => io.write_stdout(layout.whole_story(memory.load(options.folder()).agreed))
     :book => io.write_stdout(layout.book)
   }
 }
 
 fn main() -> u8 {
   options = cli.read<Options>("bedtime") catch e { return cli.report(e) }
-  run(options) catch e { return io.report(1, "bedtime: {e}") }
+  run(options) catch e {
+    return match e {
+      AlreadyReading(_) => io.report(1, "bedtime: Dad is already reading in another terminal")
+      memory.Unreadable(damage) => io.report(
+        1,
+        "bedtime: can't read memory.json in the save folder, so it's been left alone: {damage.reason}",
+      )
+      io.Error(reason) => io.report(1, "bedtime: {reason}")
+      settings.Invalid(reason) => io.report(2, "bedtime: {reason}")
+    }
+  }
+
   0
 }

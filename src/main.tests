@@ -1,15 +1,108 @@
 // These tests run the real main on a simulated machine.
-import server/scenarios { CommandResult, run_command }
+import server/scenarios {
+  CommandResult, HostProcess, becomes_true, check_concurrent, read_file, run_command, start_command,
+  write_file,
+}
 
 const book_bytes: [u8] = embed "../test/book.txt"
 const printed_book: Text = book_bytes.utf8_lossy()
+const save_file = "state/bedtime/memory.json"
 
-fn at_home(scene: fn()) { scenarios.run(main, autostart: false, scene: scene) }
+// With this seed, Dad's first slip is "wagon", on the sixth line.
+const wagon_night = "--seed 35"
+const past_the_wagon: Text = "\n".repeat(6)
+
+fn at_home(scene: fn()) {
+  scenarios.run(main, autostart: false, settings: ["XDG_STATE_HOME=state"], scene: scene)
+}
+
+fn start_and_keep_the_wagon() -> HostProcess {
+  game = start_command(wagon_night)
+  game.type_text(past_the_wagon)
+  expect becomes_true(1m, () => game.stdout().contains("wheel ruts"))
+  game
+}
 
 test "the book can be read without playing" with scenarios {
   at_home(() => {
     expect run_command("book") == CommandResult { stdout: printed_book }
+    expect run_command("ours") == CommandResult { stdout: printed_book }
     expect run_command("--help").stdout.contains("usage")
     expect run_command("comic").exit_code == 2
+  })
+}
+
+test "tomorrow the wagon is right, and the book is unchanged" with scenarios {
+  at_home(() => {
+    expect run_command(wagon_night, input: past_the_wagon).exit_code == 0
+
+    tomorrow = run_command("", input: "it's a dragon\nbook\n").stdout
+    expect tomorrow.contains("night 2") and tomorrow.contains("'Mabel and the Wagon, again?")
+    expect tomorrow.contains("It's always been the wagon.")
+    expect tomorrow.contains(printed_book)
+    expect run_command("book").stdout == printed_book
+    expect not run_command("ours").stdout.contains("dragon")
+    expect run_command("--save next-door ours").stdout == printed_book
+  })
+}
+
+test "a kept slip survives the game being killed" with scenarios {
+  at_home(() => {
+    game = start_and_keep_the_wagon()
+    game.signal(:kill)
+    _ = game.wait_for_exit(1m)
+    expect run_command("").stdout.contains("Mabel and the Wagon")
+  })
+}
+
+test "a second game is turned away, but both versions can still be read" with scenarios {
+  at_home(() => {
+    game = start_and_keep_the_wagon()
+    expect run_command("") == CommandResult {
+      exit_code: 1,
+      stderr: "bedtime: Dad is already reading in another terminal\n",
+    }
+
+    expect run_command("ours").stdout.starts_with("Mabel and the Wagon")
+    expect run_command("book").stdout == printed_book
+    game.close_input()
+    expect game.wait_for_exit(1m) == 0
+  })
+}
+
+test "two games that start at once are two nights" with scenarios {
+  at_home(
+    () => check_concurrent(
+      wagon_night,
+      "--seed 3",
+      busy: ["already reading"],
+      first_input: past_the_wagon,
+      second_input: past_the_wagon,
+    )
+  )
+}
+
+test "Dad doesn't read on from a slip that couldn't be saved" with scenarios {
+  at_home(() => {
+    game = start_command(wagon_night)
+    game.type_text("\n".repeat(5))
+    expect becomes_true(1m, () => game.stdout().contains("green wagon"))
+    scenarios.set_disk_fault(:full)
+    game.type_text("\n")
+    expect game.wait_for_exit(1m) == 1
+    expect not game.stdout().contains("wheel ruts")
+    scenarios.set_disk_fault(:ok)
+    expect run_command("ours").stdout == printed_book
+  })
+}
+
+test "a damaged memory is reported and left alone" with scenarios {
+  damaged = each("", `{"nights":-1}`, `{"agreed":{"swapped":[["beast","towel"]],"told":[]}}`)
+  at_home(() => {
+    write_file(save_file, damaged)
+    refused = run_command("", input: "\n")
+    expect refused.exit_code == 1 and refused.stderr.contains("can't read memory.json")
+    expect read_file(save_file) == damaged
+    expect run_command("book").stdout == printed_book
   })
 }

@@ -1,5 +1,21 @@
 // What Dad remembers from one night to the next.
+import io
+import json { Json }
 import ./story/plot { Ending }
 import ./version { Version }
 
 pub data Memory { nights: Size = 0, agreed: Version = Version.book(), endings: Set<Ending> = Set() }
+
+pub Memory is Json { is_saved = true }
+
+pub data Unreadable { reason: json.Error }
+
+pub fn load(folder: Path) -> Memory {
+  saved = io.read("{folder}/memory.json") catch io.Error { reason: :missing, .. } {
+    return Memory {}
+  }
+
+  json.decode_saved<Memory>(saved) catch reason { fail Unreadable { reason } }
+}
+
+pub fn save(folder: Path, memory: Memory) { io.save("{folder}/memory.json", json.encode(memory)) }

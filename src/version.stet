@@ -1,4 +1,5 @@
 // A version of the story: the ways in which it differs from the book.
+import json { Json }
 import ./words { Origin, Role, role_of }
 
 // A line that can come or go. Dad can skip one of the book's, or bring in a visitor from work.
@@ -19,6 +20,8 @@ pub type Change = swap(Role, Text) | leave_out(Passage) | put_in(Passage)
 
 pub type Version { swapped: Map<Role, Text>, told: Map<Passage, Bool> }
   where swapped.all((role, word) => role_of(word) == role), "has a word that Dad doesn't know"
+
+pub Version is Json
 
 pub fn Version.book() -> Version {
   claim every role: Role { result.word(role) == role.printed }
