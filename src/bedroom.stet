@@ -148,6 +148,11 @@ fn Bedroom.listen(edit self) -> Text {
     text += aside("{droop.sign} {@night.lines_left().with_noun("line", "lines")} to go.")
   }
 
+  // Without this, it would look as if he had forgotten what was agreed.
+  if @night.slip?.cause == :page {
+    text += aside("Dad's eye strays to what's printed on the page.")
+  }
+
   text + @reading()
 }
 

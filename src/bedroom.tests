@@ -39,6 +39,23 @@ test "a slip isn't kept until it's let pass" {
   expect room.memory().agreed.word(:beast) == "dragon"
 }
 
+test "on a later night, the book's own word is a slip that can be corrected" {
+  var first = at_the_wagon()
+  _ = first.respond("")
+  var strays = 0
+  for seed in 0..40 {
+    var room = Bedroom(first.memory(), random.new(seed)), reply = ""
+    for _ in 0..5 { reply = room.respond("") }
+    expect reply.contains("eye strays") == reply.contains("green dragon")
+    if reply.contains("green dragon") {
+      strays += 1
+      expect room.respond("wagon").contains("They've printed it wrong.")
+    }
+  }
+
+  expect 0 < strays < 15
+}
+
 test "hints are on until an ending has been heard, and can be switched" {
   var room = at_the_wagon()
   expect not room.respond("hints").contains("dragon")

@@ -13,8 +13,10 @@ pub table arrival(today: Workday) -> Str {
 }
 
 pub fn recollection(agreed: Version) -> Text {
+  text = story.tell(agreed).join(" ")
   favourites = agreed.changes_since(Version.book()).filter_map(change => match change {
     :swap(:beast, _) | :leave_out(_) => none
+    :swap(_, word) if not text.contains(" {word}") => none  // Its line has since been skipped.
     :swap(_, word) => some("the {word}")
     :put_in(passage) => some("{passage.about}")
   })
@@ -86,7 +88,7 @@ pub fn summary(change: Change, before: Version) -> Text {
 pub fn farewell(outcome: Outcome) -> Str {
   match outcome {
     :dozed_off => """
-      The book lands on Dad's face, and he begins to snore. You'll have to wonder how it ends.
+      The book lands on Dad's face, and he begins to snore. He never got to 'The end'.
       Tomorrow you had better correct him a little more.
       """
     :stayed => """
@@ -106,6 +108,11 @@ test "Dad remembers the story by what has got into it" {
     Version.book().after(:swap(:beast, "wagon")).after(:swap(:gift, "slug")).after(:put_in(:gary))
   expect recollection(ours)
     .starts_with("'Mabel and the Wagon, again? The one with the slug and Gary from Sales?")
+}
+
+test "Dad doesn't remember a rake that Mabel no longer packs" {
+  ours = Version.book().after(:swap(:snack, "rake")).after(:leave_out(:packing))
+  expect not recollection(ours).contains("rake")
 }
 
 test "the meter shows eight z's from the moment that Dad is too sleepy to leave" {
