@@ -8,6 +8,13 @@ pub data Memory { nights: Size = 0, agreed: Version = Version.book(), endings: S
 
 pub Memory is Json { is_saved = true }
 
+// What's written tonight is what's read tomorrow.
+pub fn reads_back(memory: Memory) -> Bool {
+  claim succeeds and result
+
+  json.decode_saved<Memory>(json.encode(memory)) == memory
+}
+
 pub data Unreadable { reason: json.Error }
 
 pub fn load(folder: Path) -> Memory {
