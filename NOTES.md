@@ -16,3 +16,15 @@
 4. When I'm right, Dad takes the slip back and wakes a little. When I'm wrong, nothing changes.
 5. Tomorrow Dad remembers our version as the right one.
 6. I can always read the original book, unchanged.
+
+## Other rules
+- Dad makes at most one slip in a line, and rereads a corrected line without another.
+- A slip is only kept once the child lets it pass. One that's waiting when she quits, or when the
+  input ends, is dropped. Those kept earlier stay, even if Dad never gets to the end.
+- A wrong correction costs nothing, and she may try again.
+- A kept slip makes Dad a little sleepier. If every slip is corrected, he always gets to the end.
+- "y", "yes", "ok", "okay", "go on", "keep" and "keep it" count as Enter. "goodnight" quits.
+- Dad has four kinds of workday, in turn. Only today's can bring something new into the story.
+- Only one game can use a save folder at a time. `ours` and `book` work meanwhile.
+- If the memory can't be read or saved, the program says so and exits with 1, and the file stays as
+  it was. `book` never reads it.
