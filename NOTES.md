@@ -1,12 +1,7 @@
 # Notes
 
 ## Open questions about the spec
-- Can a kept slip ever be undone? The spec doesn't say. Here the child can't demand the book's word
-  back, since corrections are judged against the agreed version. But on a later night Dad's eye may
-  stray to the printed page. That's a slip like any other, to correct or to keep.
-- Can Dad slip on something that he has already read tonight? Here he can't, because the scenes
-  already told would stop being true. He slips where a thing first matters.
-- When is tomorrow? Here it's the next run of the program, whatever the clock says.
+None.
 
 ## Rules that must always hold
 1. A slip that I let pass is in every later mention, and every scene that depends on it copes.
@@ -16,6 +11,11 @@
 4. When I'm right, Dad takes the slip back and wakes a little. When I'm wrong, nothing changes.
 5. Tomorrow Dad remembers our version as the right one.
 6. I can always read the original book, unchanged.
+7. I can't demand the book's word back. But on a later night Dad's eye may stray to the printed page,
+   and that's a slip like any other, to correct or to keep.
+8. Dad only slips where a thing first matters, and never on something that he has already read
+   tonight.
+9. Tomorrow is the next run of the program, whatever the clock says.
 
 ## Other rules
 - Dad makes at most one slip in a line, and rereads a corrected line without another.
