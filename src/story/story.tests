@@ -83,3 +83,39 @@ test "they share whatever the troll didn't take" {
   expect not text_with([:swap(:snack, "rake")]).contains("shared")
   expect text_with([:swap(:snack, "rake"), :put_in(:linda)]).contains("shared the rake")
 }
+
+test "at bedtime, still only a moose's nose fits into her home" {
+  text = text_with([:swap(:hero, "moose"), :swap(:home, "flute"), :swap(:bed, "shed")])
+  expect text.ends_with("""
+    She brushed her teeth, even the back ones.
+    Then, with her nose safe in her own old flute, the rest of her climbed into her own warm shed.
+    She pulled the lawnmower up to her chin.
+    'Goodnight, moon,' she said. 'Goodnight, dragon.'
+    The end.
+    """)
+}
+
+test "a grouse with no scarf has a beak, and no teeth to brush" {
+  text = text_with([:swap(:hero, "grouse"), :leave_out(:scarf)])
+  expect text.contains("and with nothing round her neck, her beak began to tickle.")
+  expect text.contains("""
+    She brushed her teeth, which was quick, for a grouse hasn't any.
+    Then, safe in her own old boot, she climbed into her own warm bed.
+    She pulled the blanket up to her beak.
+    """)
+}
+
+test "a wet grouse has a beak, and can skip her brushing like anyone else" {
+  text = text_with([
+    :swap(:hero, "grouse"),
+    :swap(:ferry, "coat"),
+    :swap(:bed, "bread"),
+    :leave_out(:teeth),
+  ])
+  expect text.contains("and Mabel was so wet that her beak began to tickle.")
+  expect text.contains("""
+    Then, safe in her own old boot, she climbed into her own warm bread.
+    She hadn't brushed her teeth, and nothing bad happened at all.
+    She pulled the crust up to her beak.
+    """)
+}
