@@ -119,3 +119,59 @@ test "a wet grouse has a beak, and can skip her brushing like anyone else" {
     She pulled the crust up to her beak.
     """)
 }
+
+// This is written apart from the Hero table, so that it can judge the table too.
+table body_of(hero: words.Hero) -> Str {
+  :mouse  => "ear neck shoulders nose chin teeth paws"
+  :moose  => "ear neck shoulders nose chin teeth hooves"
+  :grouse => "ear neck shoulders beak claws"
+  :intern => "ear neck shoulders nose chin teeth interview"  // That's her interview shoes.
+}
+
+// Apart from story words, these may follow "her" whatever she is. A new scene may need to add one.
+const not_anatomy = "as best by crossly garden how in into little old own ticket to"
+
+// These speak of her teeth without saying that she has any.
+const toothless_lines: List<Text> = [
+  "She brushed her teeth, which was quick, for a grouse hasn't any.",
+  "She hadn't brushed her teeth, and nothing bad happened at all.",
+]
+
+// Every line of a drawn version with this hero, and of each version that's one change from it.
+fn lines_about(hero: words.Hero, seed: Int) -> Set<Text> {
+  drawn = any_version(seed)
+  var lines = Set<Text>()
+  for change in all_changes {
+    lines.extend(tell(drawn.after(change).after(:swap(:hero, hero.name))))
+  }
+
+  lines
+}
+
+test "every part of Mabel that a scene names is one that her kind has" (seed: Int) {
+  hero = each(words.Hero.all)
+  allowed = "{body_of(hero)} {not_anatomy}"
+  var misfits = List<Text>()
+  for line in lines_about(hero, seed) {
+    if toothless_lines.has(line) { continue }
+    lower = line.lower_ascii().replace("mabel's", "her")
+    var is_hers = false
+    for word in lower.words() {
+      bare = word.trim_chars(not_letters)
+      if is_hers and role_of(bare) is none and not allowed.words().has(bare) { misfits.push(line) }
+      is_hers = word == "her"
+    }
+  }
+
+  expect misfits.join("\n") == ""
+}
+
+test "a scene that puts Mabel in her home puts just her nose there if she's a moose" (seed: Int) {
+  hero = each(words.Hero.all)
+  for line in lines_about(hero, seed) {
+    (before, some(place)) = line.cut_text(" in her ") else continue
+    if words.Home.all.any(home => place.contains(home.name)) {
+      expect before.contains("her nose") == (hero is :moose)
+    }
+  }
+}
