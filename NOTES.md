@@ -4,7 +4,8 @@
 None.
 
 ## Rules that must always hold
-1. A slip that I let pass is in every later mention, and every scene that depends on it copes.
+1. A slip that I let pass is in every later mention, and every scene that depends on it copes. No
+   later scene forgets what kind of creature we have agreed that Mabel is.
 2. Nothing changes our story except a slip that I let pass, and that never contradicts what I've
    already heard tonight.
 3. My corrections are judged against the version that we've agreed so far, and not the book.
@@ -24,6 +25,8 @@ None.
 - A wrong correction costs nothing, and she may try again.
 - A kept slip makes Dad a little sleepier. If every slip is corrected, he always gets to the end.
 - "y", "yes", "ok", "okay", "go on", "keep" and "keep it" count as Enter. "goodnight" quits.
+- Only a moose's nose fits into her home. A grouse has a beak wherever the others have a nose or a
+  chin. She has no teeth, but if the brushing is skipped, she still "hadn't brushed her teeth".
 - Dad has four kinds of workday, in turn. Only today's can bring something new into the story.
 - Only one game can use a save folder at a time. `ours` and `book` work meanwhile.
 - If the memory can't be read or saved, the program says so and exits with 1, and the file stays as

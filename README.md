@@ -50,7 +50,8 @@ Proved, for calls that return:
 - `book` at bedtime always prints the same text, which is fixed when the program is built.
 
 Only tested:
-- That every later mention uses the kept word, and that later scenes and endings cope with it.
+- That every later mention uses the kept word, and that later scenes and endings cope with it,
+  including what kind of creature Mabel is.
 - Working out what you meant from what you typed, and judging objections to skipped or added lines.
 - That the book's text is the one in test/book.txt.
 - That Dad slips more as he tires, and that each ending can be reached.

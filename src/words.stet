@@ -9,11 +9,11 @@ pub type Workday = accounts | printing | meetings | commuting
 // How a word or a line gets into the story.
 pub type Origin = book | sound | work(Workday)
 
-pub table Hero | origin: Origin   | feet: Str         | went: Str {
-  mouse        | :book            | "paws"            | "scampered"
-  moose        | :sound           | "hooves"          | "galumphed"
-  grouse       | :sound           | "claws"           | "flapped"
-  intern       | :work(:meetings) | "interview shoes" | "went, unpaid"
+pub table Hero | origin: Origin   | nose: Str | chin: Str | feet: Str         | went: Str {
+  mouse        | :book            | "nose"    | "chin"    | "paws"            | "scampered"
+  moose        | :sound           | "nose"    | "chin"    | "hooves"          | "galumphed"
+  grouse       | :sound           | "beak"    | "beak"    | "claws"           | "flapped"
+  intern       | :work(:meetings) | "nose"    | "chin"    | "interview shoes" | "went, unpaid"
 }
 
 pub table Home | origin: Origin {

@@ -10,7 +10,7 @@ pub fn at_the_door(plot: Plot, edit lines: List<Text>) {
     _ if plot.sneezes() => "But before she could try the {doorbell}, she sneezed the door down."
     :bell => "She rang it, ding dong, and the door swung open."
     :shell => "She put it to her ear, and the sea told her to go on in."
-    :smell => "She couldn't see how to ring a smell, so she held her nose and went in."
+    :smell => "She couldn't see how to ring a smell, so she held her {hero.nose} and went in."
     :turnstile => "It beeped at her crossly, and let her in on the third try."
   })
 
@@ -151,14 +151,25 @@ pub fn putting_things_back(plot: Plot, edit lines: List<Text>) {
 }
 
 pub fn going_to_bed(plot: Plot, edit lines: List<Text>) {
-  Plot { home, prize, beast, bed, .. } = plot
-  if plot.has(:teeth) { lines.push("She brushed her teeth, even the back ones.") }
-  lines.push("Then, safe in her own old {home}, she climbed into her own warm {bed}.")
+  Plot { hero, home, prize, beast, bed, .. } = plot
+  if plot.has(:teeth) {
+    lines.push(match hero {
+      :mouse | :moose | :intern => "She brushed her teeth, even the back ones."
+      :grouse => "She brushed her teeth, which was quick, for a grouse hasn't any."
+    })
+  }
+
+  at_home = match hero {
+    :mouse | :grouse | :intern => "safe in her own old {home}, she"
+    :moose => "with her nose safe in her own old {home}, the rest of her"
+  }
+
+  lines.push("Then, {at_home} climbed into her own warm {bed}.")
   if not plot.has(:teeth) {
     lines.push("She hadn't brushed her teeth, and nothing bad happened at all.")
   }
 
-  lines.push("She pulled {bed.blanket} up to her chin.")
+  lines.push("She pulled {bed.blanket} up to her {hero.chin}.")
   colin = if plot.gift is :slug { " Goodnight, Colin." } else { "" }
   lines.push("'Goodnight, {prize},' she said. 'Goodnight, {beast}.{colin}'")
   lines.push("The end.")

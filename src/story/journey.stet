@@ -127,8 +127,8 @@ pub fn up_the_peak(plot: Plot, edit lines: List<Text>) {
     "The wind up there was bitter, " + match plot.warmth() {
       :towel => "but she wrapped up in the wise old towel, and was warm and dry."
       :scarf => "but Granny's scarf kept her as warm as toast."
-      :wet => "and Mabel was so wet that her nose began to tickle."
-      :bare => "and with nothing round her neck, her nose began to tickle."
+      :wet => "and Mabel was so wet that her {plot.hero.nose} began to tickle."
+      :bare => "and with nothing round her neck, her {plot.hero.nose} began to tickle."
     }
   )
 }

@@ -120,6 +120,12 @@ test "a wet grouse has a beak, and can skip her brushing like anyone else" {
     """)
 }
 
+test "a grouse holds her beak against a smell" {
+  smell = Change.swap(:doorbell, "smell")
+  expect text_with([smell]).contains("so she held her nose and went in.")
+  expect text_with([smell, :swap(:hero, "grouse")]).contains("so she held her beak and went in.")
+}
+
 // This is written apart from the Hero table, so that it can judge the table too.
 table body_of(hero: words.Hero) -> Str {
   :mouse  => "ear neck shoulders nose chin teeth paws"
@@ -129,7 +135,7 @@ table body_of(hero: words.Hero) -> Str {
 }
 
 // Apart from story words, these may follow "her" whatever she is. A new scene may need to add one.
-const not_anatomy = "as best by crossly garden how in into little old own ticket to"
+const not_anatomy = "as best by climbed crossly garden how in into little old own ticket to"
 
 // These speak of her teeth without saying that she has any.
 const toothless_lines: List<Text> = [
