@@ -1,4 +1,4 @@
-import ./helpers { any_version }
+import ./helpers { any_version, version_with }
 
 // Returns a first night on which Dad has just said "wagon", and nothing else has been kept.
 fn at_the_wagon() -> Bedroom {
@@ -11,6 +11,18 @@ fn at_the_wagon() -> Bedroom {
   }
 
   panic("Dad never says wagon")
+}
+
+fn after_listening(before: Memory, seed: Int, lines: Int) -> Bedroom {
+  var room = Bedroom(before, random.new(seed))
+  for _ in 0..lines { _ = room.respond("") }
+  room
+}
+
+fn at_linda() -> Bedroom {
+  room = after_listening(Memory {}, 155, 13)
+  expect room.night.slip?.change == :put_in(:linda)
+  room
 }
 
 test "a slip that's let pass is in the very next line" {
@@ -54,6 +66,29 @@ test "on a later night, the book's own word is a slip that can be corrected" {
   }
 
   expect 0 < strays < 15
+}
+
+test "'no, we skip that bit' takes back a line that we had agreed to leave out" {
+  agreed = version_with([:leave_out(:packing)])
+  var room = after_listening(Memory { nights: 1, agreed }, 1, 7)
+  expect room.reading().contains("She packed a cake")
+  expect room.respond(each("no, we skip that bit", "no—we skip that bit", "No…")) == """
+    Dad zz........  'No, we never have that bit, do we? Who put that in?'
+    Dad zz........  She put on the red scarf that Granny had knitted.
+
+    """
+  expect room.memory().agreed == agreed
+}
+
+test "'you made that up' sends Linda home, and 'you skipped a bit' doesn't" {
+  var room = at_linda()
+  expect room.respond("you skipped a bit").contains("How does it go, then?")
+  expect room.respond("you made that up") == """
+    Dad zzz.......  'What's Linda from Accounts doing here? Sorry. Go home.'
+    Dad zzz.......  High up on the tallest tree sat a wise old owl.
+
+    """
+  expect room.memory().agreed == version_with([])
 }
 
 test "hints are on until an ending has been heard, and can be switched" {
