@@ -104,6 +104,11 @@ pub fn Objection.judge(self, agreed: Version, slip: Change?, line: Str) -> Verdi
         and every word in @asked_for { word.text == agreed.word(word.role) or word.text == spoken })
   }
 
+  // On a skipped or added line, "no" always works, unless it comes with a wrong story word.
+  claim if slip is some(:leave_out(_) | :put_in(_)) and @said.has("no") {
+    (result is :right) == every word in @asked_for { word.text == agreed.word(word.role) }
+  }
+
   // A child who only asks for agreed words is never told that she has misremembered.
   claim if result is :misremembered(role) {
     any word in @asked_for { word.role == role and word.text != agreed.word(role) }

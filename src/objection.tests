@@ -1,3 +1,4 @@
+import random
 import ./helpers { any_version, version_with }
 import ./story/story { tell }
 
@@ -57,6 +58,49 @@ test "a visitor leaves for a protest, but not for a welcome" {
   expect verdict([], :put_in(:linda), said) == :right
   expect verdict([], :put_in(:linda), "I like Linda") == :chatter
   expect verdict([], :put_in(:linda), "you skipped a bit") == :unclear
+}
+
+const marks: List<Text> = [" ", ", ", "! ", "...", "-", "…", "—", " “", "” ", " ‘", "’ ", "😠"]
+
+// The key words in any order, case and punctuation, among others that Dad does or doesn't know.
+fn reply_with(key_words: Str, agreed: Version, edit rng: random.Rng) -> Text {
+  others = protests
+    + omissions
+    + articles
+    + words_of("we that bit it leave out you like")
+    + Passage.all.flat_map(passage => words_of(cues(passage)))
+    + Role.all.map(role => "{agreed.word(role)}")
+  count = rng.below(8)
+  var said = words_of(key_words) + rng.sample(others, count), reply = ""
+  rng.shuffle(edit said)
+  for word in said {
+    reply += if rng.below(2) == 0 { word.upper_ascii() } else { word }
+    reply += marks[rng.below(marks.size)]
+  }
+
+  reply
+}
+
+test "a refusal takes back a skipped or added line, unless it asks for a wrong word" (seed: Int) {
+  agreed = any_version(seed)
+  wrong_words = vocabulary.filter(word => word.text != agreed.word(word.role))
+  var rng = random.new(seed)
+  for passage in Passage.all {
+    (slip, refusals): (Change, List<Text>) = if agreed.tells(passage) {
+      (:leave_out(passage), ["no"])
+    } else {
+      (:put_in(passage), ["no", "nope", "wrong", "made up"])
+    }
+
+    for refusal in refusals {
+      reply = reply_with(refusal, agreed, edit rng)
+      expect Objection(reply).judge(agreed, slip, "The end.") == :right
+
+      wrong = wrong_words[rng.below(wrong_words.size)]
+      expect Objection("{reply}, {wrong.text}").judge(agreed, slip, "The end.")
+        == :misremembered(wrong.role)
+    }
+  }
 }
 
 test "a line that was read properly stands" {
