@@ -17,6 +17,8 @@ None.
 8. Dad only slips where a thing first matters, and never on something that he has already read
    tonight.
 9. Tomorrow is the next run of the program, whatever the clock says.
+10. On a skipped or added line, a reply that says "no", and asks for no wrong story word, always
+    takes the slip back.
 
 ## Other rules
 - Dad makes at most one slip in a line, and rereads a corrected line without another.
@@ -25,6 +27,8 @@ None.
 - A wrong correction costs nothing, and she may try again.
 - A kept slip makes Dad a little sleepier. If every slip is corrected, he always gets to the end.
 - "y", "yes", "ok", "okay", "go on", "keep" and "keep it" count as Enter. "goodnight" quits.
+- An added line is taken back by any reply that has "no", "nope", "wrong", or both "made" and "up",
+  unless it asks for a story word that isn't agreed. "you skipped a bit" alone is unclear there.
 - Only a moose's nose fits into her home. A grouse has a beak wherever the others have a nose or a
   chin. She has no teeth, but if the brushing is skipped, she still "hadn't brushed her teeth".
 - Dad has four kinds of workday, in turn. Only today's can bring something new into the story.

@@ -44,6 +44,8 @@ Proved, for calls that return:
 - Nothing else that you type changes the agreed version.
 - A line that was read as agreed can't be corrected. A swapped word is corrected exactly when you ask
   for the agreed word, and for no story word that's neither agreed nor Dad's slip.
+- A skipped or added line is taken back by any objection in which Dad finds the word "no", unless
+  he finds that it asks for a story word that isn't agreed.
 - A right correction removes the slip, and wakes Dad a little unless he's wide awake. A wrong one
   changes nothing.
 - Dad's memory decodes to what was encoded, and a night starts from the memory that it's given.
@@ -52,7 +54,8 @@ Proved, for calls that return:
 Only tested:
 - That every later mention uses the kept word, and that later scenes and endings cope with it,
   including what kind of creature Mabel is.
-- Working out what you meant from what you typed, and judging objections to skipped or added lines.
+- Working out what you meant from what you typed, and judging other objections to skipped or added
+  lines.
 - That the book's text is the one in test/book.txt.
 - That Dad slips more as he tires, and that each ending can be reached.
 - Saving and loading the file, including after a kill, on a full disk and beside a second game.

@@ -1,4 +1,5 @@
 // Understands what the child says about a line, and judges it against the agreed version.
+import unicode
 import ./version { Change, Passage, Version }
 import ./words { Role, Word, vocabulary }
 
@@ -7,7 +8,8 @@ const not_letters = ascii_set_where(c => c is not 'a'..='z')
 // "t" is what's left of the end of "isn't" or "didn't".
 const negations: List<Text> = ["not", "t", "isnt", "wasnt", "didnt", "doesnt", "never"]
 const articles: List<Text> = ["a", "an", "the"]
-const protests: List<Text> = negations + ["no", "n", "nope", "wrong", "wait", "hey", "who", "what"]
+const refusals: List<Text> = ["no", "nope", "wrong"]
+const protests: List<Text> = negations + refusals + ["n", "wait", "hey", "who", "what"]
 const omissions: List<Text> = ["skip", "skipped", "miss", "missed", "missing", "forgot", "left"]
 
 // The words by which a child might point at a line.
@@ -35,7 +37,7 @@ pub fn words_of(text: Str) -> List<Text> {
 }
 
 // `asked_for` has the story's words that were said, apart from those after a "not".
-pub data Objection { said: List<Text>, asked_for: List<Word> }
+pub data Objection { typed: Text, said: List<Text>, asked_for: List<Word> }
 
 fn story_word(text: Str) -> Word? {
   vocabulary.first_where(word => word.text.trim_suffix("s") == text.trim_suffix("s"))
@@ -53,10 +55,17 @@ pub fn Objection.new(text: Str) -> Objection {
     }
   }
 
-  Objection { said: words_of(text), asked_for }
+  Objection { typed: text, said: words_of(text), asked_for }
 }
 
 fn Objection.uses_any(self, choices: [Text]) -> Bool { @said.any(word => choices.has(word)) }
+
+// This also hears a word that touches a mark which isn't ASCII, as in "no…", where `said` doesn't.
+fn Objection.has_word(self, word: Str) -> Bool {
+  unicode
+    .split_where(@typed, c => not unicode.is_letter(c))
+    .any(part => part.equals_no_case_ascii(word))
+}
 
 pub fn Objection.asks_for(self, text: Str) -> Bool { @asked_for.any(word => word.text == text) }
 
@@ -65,7 +74,8 @@ fn Objection.is_complaint(self) -> Bool {
 }
 
 fn Objection.wants_back(self, passage: Passage, line: Str) -> Bool {
-  @uses_any(protests)
+  @has_word("no")
+    or @uses_any(protests)
     or @uses_any(omissions)
     or @uses_any(words_of(cues(passage)))
     or words_of(line).any(word => @asks_for(word))
@@ -74,7 +84,9 @@ fn Objection.wants_back(self, passage: Passage, line: Str) -> Bool {
 // "Linda?!" is a complaint, but "I like Linda" isn't.
 fn Objection.wants_out(self, passage: Passage, line: Str) -> Bool {
   names = words_of(cues(passage))
-  (@uses_any(protests) and not @uses_any(omissions))
+  refusals.any(word => @has_word(word))
+    or (@has_word("made") and @has_word("up"))
+    or (@uses_any(protests) and not @uses_any(omissions))
     or (@uses_any(names) and @said.all(word => names.has(word) or articles.has(word)))
     or @said == words_of(line)
 }
@@ -105,7 +117,7 @@ pub fn Objection.judge(self, agreed: Version, slip: Change?, line: Str) -> Verdi
   }
 
   // On a skipped or added line, "no" always works, unless it comes with a wrong story word.
-  claim if slip is some(:leave_out(_) | :put_in(_)) and @said.has("no") {
+  claim if slip is some(:leave_out(_) | :put_in(_)) and @has_word("no") {
     (result is :right) == every word in @asked_for { word.text == agreed.word(word.role) }
   }
 

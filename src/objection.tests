@@ -86,13 +86,13 @@ test "a refusal takes back a skipped or added line, unless it asks for a wrong w
   wrong_words = vocabulary.filter(word => word.text != agreed.word(word.role))
   var rng = random.new(seed)
   for passage in Passage.all {
-    (slip, refusals): (Change, List<Text>) = if agreed.tells(passage) {
+    (slip, ways_to_refuse): (Change, List<Text>) = if agreed.tells(passage) {
       (:leave_out(passage), ["no"])
     } else {
       (:put_in(passage), ["no", "nope", "wrong", "made up"])
     }
 
-    for refusal in refusals {
+    for refusal in ways_to_refuse {
       reply = reply_with(refusal, agreed, edit rng)
       expect Objection(reply).judge(agreed, slip, "The end.") == :right
 
