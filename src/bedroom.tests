@@ -91,6 +91,31 @@ test "'you made that up' sends Linda home, and 'you skipped a bit' doesn't" {
   expect room.memory().agreed == version_with([])
 }
 
+test "'I don't mind' lets Linda stay" {
+  var room = after_listening(Memory {}, 155, 12)
+  expect room.respond("Why not").contains("Behind a tree stood Linda")
+  expect room.respond("I don't mind.").contains("sat a wise old towel.")
+  expect room.memory().agreed == version_with([:put_in(:linda)])
+}
+
+test "'skip it' leaves a skipped line waiting" {
+  var room = after_listening(Memory {}, 1, 7)
+  expect room.respond("skip it") == """
+    Dad zz........  'Mm-hm.'
+        (Press Enter to listen, or type help.)
+
+    """
+  expect room.respond("What happens next?")
+    == "Dad zzz.......  She took her little lamp, to light the way.\n"
+  expect room.memory().agreed == version_with([:leave_out(:packing)])
+}
+
+test "'skip it' sends Linda home" {
+  var room = at_linda()
+  expect room.respond("Skip it!").contains("Sorry. Go home.")
+  expect room.memory().agreed == version_with([])
+}
+
 test "hints are on until an ending has been heard, and can be switched" {
   var room = at_the_wagon()
   expect not room.respond("hints").contains("dragon")
