@@ -1,4 +1,5 @@
 import ./helpers { any_version, version_with }
+import ./slips { Slip }
 
 // Returns a first night on which Dad has just said "wagon", and nothing else has been kept.
 fn at_the_wagon() -> Bedroom {
@@ -114,6 +115,79 @@ test "'skip it' sends Linda home" {
   var room = at_linda()
   expect room.respond("Skip it!").contains("Sorry. Go home.")
   expect room.memory().agreed == version_with([])
+}
+
+// The room after each line of a drawn night.
+fn moments_of_a_night(seed: Int) -> List<Bedroom> {
+  var room =
+    Bedroom(Memory { nights: seed.floor_mod(4), agreed: any_version(seed) }, random.new(seed))
+  var moments = List<Bedroom>()
+  while not room.is_over() {
+    moments.push(room)
+    _ = room.respond("")
+  }
+
+  moments
+}
+
+// What would be printed for this reply, and how the night would then stand.
+fn Bedroom.effect_of(self, typed: Str) -> (Text, Memory, Size, Slip?) {
+  var room = copy self
+  reply = room.respond(typed)
+  (reply, room.memory(), room.night.at, room.night.slip)
+}
+
+fn any_spelling(phrase: Str, edit rng: Rng) -> Text {
+  apostrophes = ["'", "’", "‘", ""]
+  var typed = ""
+  for letter in phrase.replace("'", apostrophes[rng.below(apostrophes.size)]).chars {
+    typed += if rng.below(2) == 0 { "{letter}".upper_ascii() } else { "{letter}" }
+  }
+
+  for _ in 0..rng.below(4) { typed += [".", "!", "?"][rng.below(3)] }
+  typed
+}
+
+test "on any line, consent does just what Enter does" (seed: Int) {
+  var rng = random.new(seed)
+  for room in moments_of_a_night(seed) {
+    enter = room.effect_of("")
+    for consent in ["i don't mind", "why not", "what happens next"] {
+      expect room.effect_of(any_spelling(consent, edit rng)) == enter
+    }
+  }
+}
+
+test "on any line, 'skip it' is a 'no!', except where he has already skipped" (seed: Int) {
+  var rng = random.new(seed)
+  for room in moments_of_a_night(seed) {
+    meaning = if room.night.slip?.change is some(:leave_out(_)) { "I love you" } else { "no!" }
+    expect room.effect_of(any_spelling("skip it", edit rng)) == room.effect_of(meaning)
+  }
+}
+
+test "on any slip, Enter keeps it, and 'no!' or the right word takes it back" (seed: Int) {
+  for room in moments_of_a_night(seed) {
+    change = room.night.slip?.change else continue
+    agreed = room.night.agreed
+    expect room.effect_of("").1.agreed == agreed.after(change)
+
+    correction = if change is :swap(role, _) { agreed.word(role) } else { "no" }
+    (_, remembered, at, waiting) = room.effect_of("{correction}!")
+    expect remembered.agreed == agreed and at == room.night.at and waiting is none
+  }
+}
+
+test "a phrase only counts as the whole reply" {
+  added = at_linda()
+  protest =
+    each("why not the owl?", "no, I don't mind", "I don't mind Linda", "?why not", "what happens")
+  expect added.effect_of(protest) == added.effect_of("no!")
+  expect added.effect_of(each("ok?", "yes?", "??")) == added.effect_of("I love you")
+  expect added.effect_of("don't skip it") == added.effect_of("you skipped a bit")
+
+  skipped = after_listening(Memory {}, 1, 7)
+  expect skipped.effect_of(each("don't skip it", "no, skip it")) == skipped.effect_of("no!")
 }
 
 test "hints are on until an ending has been heard, and can be switched" {
