@@ -27,6 +27,10 @@ None.
 - A wrong correction costs nothing, and she may try again.
 - A kept slip makes Dad a little sleepier. If every slip is corrected, he always gets to the end.
 - "y", "yes", "ok", "okay", "go on", "keep" and "keep it" count as Enter. "goodnight" quits.
+- "I don't mind", "why not" and "what happens next" count as Enter too. "skip it" takes back an added
+  line, gets "Mm-hm." on a skipped one, where the slip goes on waiting, and elsewhere is like "no!".
+  These four count only as the whole reply, in any capitals, with any of `.`, `!` and `?` at the end,
+  and with a straight, curly or missing apostrophe.
 - An added line is taken back by any reply that has "no", "nope", "wrong", or both "made" and "up",
   unless it asks for a story word that isn't agreed. "you skipped a bit" alone is unclear there.
 - Only a moose's nose fits into her home. A grouse has a beak wherever the others have a nose or a

@@ -29,6 +29,9 @@ of the story has to cope with it, tonight and from now on.
 | `ours`, `book` | read either version |
 | `help`, `quit` | see these, or stop for tonight |
 
+Dad can't understand every sentence. He listens for key words, so he may take a longer reply the
+wrong way. Enter, `no!` and the right word always do what the table says.
+
 At ten z's Dad is asleep, and you don't get to the end. Get him there with eight or nine, and he
 stays with you. The story has eight endings, which depend on the slips that you keep.
 
@@ -41,7 +44,7 @@ a night repeatable.
 Proved, for calls that return:
 - A kept slip sets its one word or line in the agreed version, and leaves the others alone. The
   story then has that line just as you heard it, and every earlier line as it was.
-- Nothing else that you type changes the agreed version.
+- Nothing changes the agreed version except a reply that Dad takes as letting a slip pass.
 - A line that was read as agreed can't be corrected. A swapped word is corrected exactly when you ask
   for the agreed word, and for no story word that's neither agreed nor Dad's slip.
 - A skipped or added line is taken back by any objection in which Dad finds the word "no", unless

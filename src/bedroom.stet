@@ -3,7 +3,7 @@ import random { Rng }
 import ./layout { paragraph }
 import ./memory { Memory }
 import ./night { Night, Outcome }
-import ./objection { Objection }
+import ./objection { Objection, as_phrase }
 import ./patter { Droop }
 import ./story/plot { Ending, Plot }
 import ./words { Workday }
@@ -36,7 +36,16 @@ table request(typed: Str) -> Request {
   else              => :object
 }
 
+// Unlike the words in `request`, these also count with a "?" at the end.
+table is_consent(phrase: Str) -> Bool {
+  "i don't mind" or "i don’t mind" or "i don‘t mind" or "i dont mind" => true
+  "why not" or "what happens next" => true
+  else                             => false
+}
+
 fn understand(typed: Str) -> Request {
+  if is_consent(as_phrase(typed)) { return :listen }
+
   lower = typed.trim().lower_ascii()
   bare = lower.trim_chars(ascii_set(".!"))
 

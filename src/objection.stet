@@ -36,6 +36,9 @@ pub fn words_of(text: Str) -> List<Text> {
   found
 }
 
+// The form in which a whole reply is compared with a set phrase, such as "skip it".
+pub fn as_phrase(typed: Str) -> Text { typed.trim().trim_end_chars(ascii_set(".!?")).lower_ascii() }
+
 // `asked_for` has the story's words that were said, apart from those after a "not".
 pub data Objection { typed: Text, said: List<Text>, asked_for: List<Word> }
 
@@ -69,13 +72,14 @@ fn Objection.has_word(self, word: Str) -> Bool {
 
 pub fn Objection.asks_for(self, text: Str) -> Bool { @asked_for.any(word => word.text == text) }
 
+fn Objection.is_skip_it(self) -> Bool { as_phrase(@typed) == "skip it" }
+
 fn Objection.is_complaint(self) -> Bool {
   @uses_any(protests) or @uses_any(omissions) or not @asked_for.is_empty()
 }
 
 fn Objection.wants_back(self, passage: Passage, line: Str) -> Bool {
-  @has_word("no")
-    or @uses_any(protests)
+  @uses_any(protests)
     or @uses_any(omissions)
     or @uses_any(words_of(cues(passage)))
     or words_of(line).any(word => @asks_for(word))
@@ -86,6 +90,7 @@ fn Objection.wants_out(self, passage: Passage, line: Str) -> Bool {
   names = words_of(cues(passage))
   refusals.any(word => @has_word(word))
     or (@has_word("made") and @has_word("up"))
+    or @is_skip_it()
     or (@uses_any(protests) and not @uses_any(omissions))
     or (@uses_any(names) and @said.all(word => names.has(word) or articles.has(word)))
     or @said == words_of(line)
@@ -133,6 +138,8 @@ pub fn Objection.judge(self, agreed: Version, slip: Change?, line: Str) -> Verdi
   change = slip else return if @is_complaint() { :no_slip } else { :chatter }
   is_right = match change {
     :swap(role, _) => @asks_for(agreed.word(role))
+    :leave_out(_) if @has_word("no") => true
+    :leave_out(_) if @is_skip_it() => return :chatter  // He has already done as she asks.
     :leave_out(passage) => @wants_back(passage, line)
     :put_in(passage) => @wants_out(passage, line)
   }
