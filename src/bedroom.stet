@@ -43,7 +43,19 @@ table is_consent(phrase: Str) -> Bool {
   else                             => false
 }
 
+// The ways to say yes that NOTES.md gives. This is written apart from the tables, to judge them.
+spec fn says_yes(typed: Str) -> Bool {
+  word = typed.trim().lower_ascii().trim_chars(ascii_set(".!"))
+  phrase = as_phrase(typed)
+  word is "y" | "yes" | "ok" | "okay" | "go on" | "keep" | "keep it"
+    or phrase is "why not" | "what happens next"
+    or phrase is "i don't mind" | "i don’t mind" | "i don‘t mind" | "i dont mind"
+}
+
 fn understand(typed: Str) -> Request {
+  // Enter lets the line pass, and so does saying yes. Nothing else does.
+  claim (result is :listen) == (typed.trim().is_empty() or says_yes(typed))
+
   if is_consent(as_phrase(typed)) { return :listen }
 
   lower = typed.trim().lower_ascii()
@@ -102,7 +114,25 @@ pub fn Bedroom.respond(edit self, typed: Str) -> Text {
     identical(@night.agreed, old @night.agreed)
   }
 
+  // Letting a line pass moves Dad on, unless it ends the night.
+  claim if understand(typed) is :listen { @night.at == old @night.at + 1 or @is_over() }
+
+  // A correction is judged against the agreed version. If it's right, Dad drops the slip, wakes a
+  // little, and reads the agreed line. If it isn't, nothing changes.
+  claim if understand(typed) is :object {
+    was = old @night
+    if Objection(typed).judge(was.agreed, was.slip?.change, was.agreed_line()) is :right {
+      @night.is_put_right_from(was) and result.ends_with(@dad(was.agreed_line())) and not @is_over()
+    } else {
+      identical(self, old self)
+    }
+  }
+
+  // No other request keeps a slip, takes one back or makes Dad sleepier.
+  claim if understand(typed) is not :listen | :object { identical(@night, old @night) }
+
   claim if understand(typed) is :book { result.starts_with(layout.book) }
+  claim if understand(typed) is :ours { result.starts_with(layout.whole_story(@night.agreed)) }
 
   match understand(typed) {
     :listen => @listen()
@@ -120,6 +150,9 @@ pub fn Bedroom.respond(edit self, typed: Str) -> Text {
 }
 
 pub fn Bedroom.quit(edit self) -> Text {
+  // A slip that's still waiting isn't kept.
+  claim @is_over() and identical(@night, old @night)
+
   @has_quit = true
   paragraph("", "Your eyes close first. Dad tiptoes out, and treads on a brick.") + @what_changed()
 }

@@ -26,6 +26,23 @@ fn at_linda() -> Bedroom {
   room
 }
 
+test understand {
+  "think"      => :think
+  "Hints"      => :hints
+  "hint"       => :hints
+  " ours "     => :ours
+  "BOOK!"      => :book
+  "help"       => :help
+  "?"          => :help
+  "q"          => :quit
+  "exit"       => :quit
+  "Goodnight." => :quit
+  "good night" => :quit
+  "\r"         => :listen
+  "!"          => :object
+  "no book"    => :object
+}
+
 test "a slip that's let pass is in the very next line" {
   var room = at_the_wagon()
   expect room.respond(each("", "  ", "Yes!", "keep it")).contains("wheel ruts")

@@ -64,6 +64,13 @@ pub fn Night.let_pass(edit self) {
   claim tell(@agreed)[old @at] == (old self).spoken_line()
   claim tell(@agreed)[..old @at] == tell(old @agreed)[..old @at]
 
+  // Dad reads on by one line. After the last, he has got to the end.
+  claim if old @at + 1 < tell(@agreed).size {
+    @at == old @at + 1 and @outcome is none | some(:dozed_off)
+  } else {
+    @at == old @at and @outcome is some(:stayed | :left)
+  }
+
   var lull = 0
   if @slip.take() is some(slip) {
     @agreed = @agreed.after(slip.change)
@@ -85,17 +92,22 @@ pub fn Night.let_pass(edit self) {
   }
 }
 
+// Whether this is the earlier night with its slip taken back, and Dad a little more awake.
+pub spec fn Night.is_put_right_from(self, earlier: Night) -> Bool {
+  @slip is none
+    and (@sleepiness < earlier.sleepiness or @sleepiness == 0)
+    and identical(@agreed, earlier.agreed)
+    and @at == earlier.at
+    and @outcome == earlier.outcome
+}
+
 pub fn Night.correct(edit self, objection: Objection) -> Verdict {
   claim result == objection.judge(old @agreed, (old @slip)?.change, (old self).agreed_line())
 
   // No correction changes the agreed version, or loses Dad's place.
   claim identical(@agreed, old @agreed) and @at == old @at
 
-  claim if result is :right {
-    @slip is none and (@sleepiness < old @sleepiness or @sleepiness == 0)
-  } else {
-    identical(self, old self)
-  }
+  claim if result is :right { @is_put_right_from(old self) } else { identical(self, old self) }
 
   verdict = objection.judge(@agreed, @slip?.change, @agreed_line())
   if verdict is :right {
