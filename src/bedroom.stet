@@ -79,6 +79,7 @@ pub type Bedroom {
 pub fn Bedroom.new(take before: Memory, take rng: Rng) -> Bedroom {
   // Tonight starts from the version that Dad remembers.
   claim identical(result.night.agreed, old before.agreed)
+  claim result.night.at == 0 and not result.night.has_kept_a_slip and not result.is_over()
 
   today = Workday.all[before.nights % Workday.all.size]
   night = Night(before.agreed, today, rng)
@@ -115,7 +116,15 @@ pub fn Bedroom.respond(edit self, typed: Str) -> Text {
   }
 
   // Letting a line pass moves Dad on, unless it ends the night.
-  claim if understand(typed) is :listen { @night.at == old @night.at + 1 or @is_over() }
+  claim if understand(typed) is :listen {
+    @night.at > old @night.at or @night.outcome is some(:stayed | :left)
+  }
+
+  // Only letting a slip pass counts as keeping one, and without that he never dozes off.
+  claim @night.has_kept_a_slip
+    == (old @night.has_kept_a_slip
+      or (understand(typed) is :listen and old @night.slip is not none))
+  claim @night.has_kept_a_slip or @night.outcome != :dozed_off
 
   // A correction is judged against the agreed version. If it's right, Dad drops the slip, wakes a
   // little, and reads the agreed line. If it isn't, nothing changes.

@@ -26,16 +26,24 @@ pub type Night {
   pub readonly slip: Slip? = none,  // His slip in that line, until it's corrected or kept.
   pub readonly sleepiness: Sleepiness = sleepiness_at_start,
   pub readonly outcome: Outcome? = none,
+  pub readonly has_kept_a_slip: ProofOnly<Bool> = proof_only(false),
   rng: Rng,
 }
   claim @at < tell(@agreed).size
   claim if @slip is some(slip) {
     first_shows_at(tell(@agreed), tell(@agreed.after(slip.change)), @at)
   }
+  // Dad only falls asleep before the end if a slip was let pass tonight.
+  claim if not @has_kept_a_slip { @outcome != :dozed_off }
+  // That's because until then, each line only brings its share of the story's sleepiness.
+  claim if not @has_kept_a_slip {
+    @sleepiness <= sleepiness_at_start + @at * (sleepiness_per_story / tell(@agreed).size)
+  }
 
 // Dad opens the book, and reads the first line.
 pub fn Night.new(take agreed: Version, today: Workday, take rng: Rng) -> Night {
   claim identical(result.agreed, old agreed)
+  claim result.at == 0 and result.outcome is none and not result.has_kept_a_slip
 
   slip = slips.choose(agreed, 0, today, sleepiness_at_start, edit rng)
   Night { agreed, today, slip, rng }
@@ -60,6 +68,8 @@ pub fn Night.let_pass(edit self) {
     identical(@agreed, old @agreed)
   }
 
+  claim @has_kept_a_slip == (old @has_kept_a_slip or old @slip is not none)
+
   // The story now has this line just as it was heard, and every earlier line as it was.
   claim tell(@agreed)[old @at] == (old self).spoken_line()
   claim tell(@agreed)[..old @at] == tell(old @agreed)[..old @at]
@@ -71,9 +81,19 @@ pub fn Night.let_pass(edit self) {
     @at == old @at and @outcome is some(:stayed | :left)
   }
 
+  // At ten z's he's asleep. If he gets to the end with eight or nine, he stays.
+  claim if @at > old @at { (@outcome == :dozed_off) == (@sleepiness == asleep) }
+  claim if @at == old @at { (@outcome == :stayed) == (@sleepiness * 10 >= asleep * 8) }
+
+  // A kept slip makes him sleepier than the line alone would have.
+  claim if old @slip is not none and @outcome is none {
+    @sleepiness > old @sleepiness + sleepiness_per_story / tell(@agreed).size
+  }
+
   var lull = 0
   if @slip.take() is some(slip) {
     @agreed = @agreed.after(slip.change)
+    @has_kept_a_slip = proof_only(true)
     lull = lull_per_kept_slip
   }
 
@@ -99,6 +119,7 @@ pub spec fn Night.is_put_right_from(self, earlier: Night) -> Bool {
     and identical(@agreed, earlier.agreed)
     and @at == earlier.at
     and @outcome == earlier.outcome
+    and @has_kept_a_slip == earlier.has_kept_a_slip
 }
 
 pub fn Night.correct(edit self, objection: Objection) -> Verdict {

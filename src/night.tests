@@ -48,6 +48,7 @@ test "a right correction wakes Dad once, and a wrong one leaves the slip to try 
     today: :accounts,
     at: 5,
     sleepiness: 500,
+    has_kept_a_slip: proof_only(true),
     rng: random.new(1),
     slip: Slip { change: :swap(:beast, "wagon"), cause: :sound },
   }
