@@ -108,6 +108,24 @@ fn is_fair(word: Word, agreed: Version, slip: Change?) -> Bool {
   agreed.word(word.role) == word.text or (slip is some(:swap(_, spoken)) and spoken == word.text)
 }
 
+// These are for judge's claims. They're written apart from the lists above, to judge those too.
+spec fn Objection.protests(self) -> Bool {
+  any word in @said {
+    word is "no" | "nope" | "n" | "wrong" | "wait" | "hey" | "who" | "what"
+      or word is "not" | "t" | "isnt" | "wasnt" | "didnt" | "doesnt" | "never"
+  }
+}
+
+spec fn Objection.misses_something(self) -> Bool {
+  any word in @said {
+    word is "skip" | "skipped" | "miss" | "missed" | "missing" | "forgot" | "left"
+  }
+}
+
+spec fn Objection.keeps_to(self, agreed: Version) -> Bool {
+  every word in @asked_for { word.text == agreed.word(word.role) }
+}
+
 // `line` is what Dad should have read.
 pub fn Objection.judge(self, agreed: Version, slip: Change?, line: Str) -> Verdict {
   // A line that was read as agreed can't be corrected, whatever the book says.
@@ -125,6 +143,45 @@ pub fn Objection.judge(self, agreed: Version, slip: Change?, line: Str) -> Verdi
   claim if slip is some(:leave_out(_) | :put_in(_)) and @has_word("no") {
     (result is :right) == every word in @asked_for { word.text == agreed.word(word.role) }
   }
+
+  // A skipped line comes back for a protest, for saying that something is missing, or for pointing
+  // at the line, and for nothing else. "skip it" is no correction.
+  claim if slip is some(:leave_out(passage)) and @keeps_to(agreed) and not @has_word("no") {
+    if as_phrase(@typed) == "skip it" {
+      result is :chatter
+    } else {
+      (result is :right)
+        == (@protests()
+          or @misses_something()
+          or (any word in @said { words_of(cues(passage)).has(word) })
+          or any word in @asked_for { words_of(line).has(word.text) })
+    }
+  }
+
+  // An added line goes for a refusal, for a protest that isn't about something missing, for just
+  // naming it, or for reciting the agreed line, and for nothing else.
+  claim if slip is some(:put_in(passage)) and @keeps_to(agreed) {
+    names = words_of(cues(passage))
+    (result is :right)
+      == (@has_word("no")
+        or @has_word("nope")
+        or @has_word("wrong")
+        or (@has_word("made") and @has_word("up"))
+        or as_phrase(@typed) == "skip it"
+        or (@protests() and not @misses_something())
+        or ((any word in @said { names.has(word) })
+          and every word in @said { names.has(word) or word is "a" | "an" | "the" })
+        or @said == words_of(line))
+  }
+
+  // She can't demand a word that isn't agreed, not even the book's, unless Dad has just said it.
+  claim if slip is not some(:swap(_, _)) and not @keeps_to(agreed) { result is :misremembered(_) }
+
+  // Dad never insists on a line that he got wrong, or asks how one goes that he got right.
+  claim if slip is none { result is not :unclear } else { result is not :no_slip }
+
+  // He doesn't brush off a protest as chatter.
+  claim if @protests() and as_phrase(@typed) != "skip it" { result is not :chatter }
 
   // A child who only asks for agreed words is never told that she has misremembered.
   claim if result is :misremembered(role) {

@@ -60,6 +60,28 @@ test "a visitor leaves for a protest, but not for a welcome" {
   expect verdict([], :put_in(:linda), "you skipped a bit") == :unclear
 }
 
+// This is written apart from `cues`, which the claims on judge take as given.
+table names_for(passage: Passage) -> Str {
+  :packing  => "pack, packed, packs, packing, hungry, the food"
+  :lighting => "a light"
+  :scarf    => "the scarf, Granny"
+  :advice   => "please, the advice"
+  :mat      => "the mat, wipe, wiped, wipes"
+  :teeth    => "teeth, brush, brushed, brushes"
+  :linda    => "Linda"
+  :printer  => "a printer"
+  :gary     => "Gary"
+  :bus      => "the bus"
+}
+
+test "naming a skipped or added line takes it back, and naming another doesn't" {
+  (slipped, named) = (each(Passage.all), each(Passage.all))
+  slip = each(Change.leave_out(slipped), Change.put_in(slipped))
+  for name in names_for(named).split_text(", ") {
+    expect verdict([], slip, "{name}?!") == if named == slipped { :right } else { :chatter }
+  }
+}
+
 const marks: List<Text> = [" ", ", ", "! ", "...", "-", "…", "—", " “", "” ", " ‘", "’ ", "😠"]
 
 // The key words in any order, case and punctuation, among others that Dad does or doesn't know.
