@@ -6,7 +6,7 @@ import ./night { Night, Outcome }
 import ./objection { Objection, as_phrase }
 import ./patter { Droop }
 import ./story/plot { Ending, Plot }
-import ./words { Workday }
+import ./words { Word, Workday, vocabulary }
 
 const help = """
   Dad reads a line at a time, and gets sleepier as he goes. After each line:
@@ -64,6 +64,22 @@ fn understand(typed: Str) -> Request {
   // A lone "!" mustn't be taken for silence, which would keep the slip.
   request(if bare.is_empty() { lower } else { bare })
 }
+
+// Whether typing this is a correction that asks for just these story words.
+fn asks_for_just(typed: Str, wanted: [Word]) -> Bool {
+  understand(typed) is :object and Objection(typed).asked_for == wanted
+}
+
+// A proof can't work through Dad's reading of a reply, so the build tries each of these for it.
+const hears_every_word: Bool =
+  vocabulary.all(word => asks_for_just(word.text, [word]) and asks_for_just("{word.text}!", [word]))
+
+const hears_no: Bool =
+  ["no", "no!"].all(typed => asks_for_just(typed, []) and Objection(typed).has_word("no"))
+
+// No story word is mistaken for another, or for a request, as a new word "book" would be.
+claim hears_every_word
+claim hears_no
 
 fn aside(text: Str) -> Text { paragraph("    ", "({text})") }
 

@@ -64,7 +64,7 @@ pub fn Objection.new(text: Str) -> Objection {
 fn Objection.uses_any(self, choices: [Text]) -> Bool { @said.any(word => choices.has(word)) }
 
 // This also hears a word that touches a mark which isn't ASCII, as in "no…", where `said` doesn't.
-fn Objection.has_word(self, word: Str) -> Bool {
+pub fn Objection.has_word(self, word: Str) -> Bool {
   unicode
     .split_where(@typed, c => not unicode.is_letter(c))
     .any(part => part.equals_no_case_ascii(word))
