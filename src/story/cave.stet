@@ -63,6 +63,11 @@ pub fn facing_the_beast(plot: Plot, edit lines: List<Text>) {
 }
 
 pub fn cheering_him_up(plot: Plot, edit lines: List<Text>) {
+  // They don't share a snack that she never packed, or that the guard has kept.
+  claim if plot.snack is none or plot.toll() is :snack(:rake | :stapler) {
+    every line in lines[old lines.size..] { not line.contains("share") }
+  }
+
   Plot { beast, gift, .. } = plot
   lines.push("So Mabel gave him a great big {gift}.")
   lines.push(match gift {

@@ -27,7 +27,44 @@ pub data Plot {
 
 fn known<T>(take word: T?) -> T { word else panic("a version only has its roles' own words") }
 
+spec fn Plot.word(self, role: words.Role) -> Str? {
+  match role {
+    :hero => @hero.name
+    :home => @home.name
+    :prize => @prize.name
+    :beast => @beast.name
+    :snack => @snack?.name
+    :light => @light?.name
+    :wilds => @wilds.name
+    :guide => @guide.name
+    :river => @river.name
+    :ferry => @ferry.name
+    :guard => @guard.name
+    :peak => @peak.name
+    :doorbell => @doorbell.name
+    :hoard => @hoard.name
+    :fear => @fear.name
+    :gift => @gift.name
+    :lullaby => @lullaby.name
+    :sky => @sky.name
+    :bed => @bed.name
+  }
+}
+
 pub fn Plot.new(version: Version) -> Plot {
+  // The scenes are given every agreed word, apart from a snack or a light that she never took.
+  claim every role: words.Role {
+    if (role is :snack and not version.tells(:packing))
+        or (role is :light and not version.tells(:lighting)) {
+      result.word(role) is none
+    } else {
+      result.word(role) == version.word(role)
+    }
+  }
+
+  // They're given just the lines that are agreed.
+  claim every passage: Passage { result.has(passage) == version.tells(passage) }
+
   snack = known(words.Snack.from_name(version.word(:snack)))
   light = known(words.Light.from_name(version.word(:light)))
   Plot {
@@ -62,6 +99,14 @@ pub fn Plot.sinks(self) -> Bool { @ferry is :coat and @hero is not :moose }
 pub type Toll = linda | snack(words.Snack) | scarf | chores
 
 pub fn Plot.toll(self) -> Toll {
+  // She only pays with what she has, and only as a last resort with her scarf or with chores.
+  claim match result {
+    :linda => @has(:linda)
+    :snack(given) => @snack == given and not @has(:linda)
+    :scarf => @has(:scarf) and @snack is none and not @has(:linda)
+    :chores => not @has(:scarf) and @snack is none and not @has(:linda)
+  }
+
   if @has(:linda) { return :linda }
   if @snack is some(snack) { return :snack(snack) }
   if @has(:scarf) { :scarf } else { :chores }
@@ -71,6 +116,17 @@ pub fn Plot.toll(self) -> Toll {
 pub type Warmth = towel | scarf | wet | bare
 
 pub fn Plot.warmth(self) -> Warmth {
+  // The towel always warms her. Otherwise she's wet just if she had to swim or to climb a fountain.
+  claim (result is :towel) == (@guide is :towel)
+  claim (result is :wet)
+    == (@guide is not :towel
+      and ((@ferry is :coat and @hero is not :moose) or (@peak is :fountain and not @has(:bus))))
+
+  // A scarf can't warm her if she never put it on, or if the guard ate it.
+  claim if result is :scarf | :bare {
+    (result is :scarf) == (@has(:scarf) and (@snack is not none or @has(:linda)))
+  }
+
   if @guide is :towel { return :towel }
   if @sinks() or (@peak is :fountain and not @has(:bus)) { return :wet }
   if @has(:scarf) and @toll() is not :scarf { :scarf } else { :bare }
@@ -91,6 +147,25 @@ pub table Ending | title: Str             | hint: Str {
 }
 
 pub fn Plot.ending(self) -> Ending {
+  // The cure only uses what she has brought, and suits the beast and his fear.
+  claim match result {
+    :night_light => @light is some(:lamp | :laptop) and @fear is :dark
+    :all_clear => @light is some(:lamp | :laptop) and @fear is not :dark
+    :shepherd => @light is some(:lamb)
+    :airmail => @light is some(:stamp)
+    :downhill => @light is some(:ramp) and @beast is :wagon
+    :refund => @has(:linda) and @fear is :audit
+    :last_bus => @has(:bus)
+    :lodger => not @has(:bus)
+  }
+
+  // She isn't left with nothing to use while she has something that would work.
+  claim if result is :last_bus | :lodger {
+    @light is none or (@light is some(:ramp) and @beast is not :wagon)
+  }
+
+  claim if @has(:linda) and @fear is :audit { result is :refund }
+
   if @fear is :audit and @has(:linda) { return :refund }
   match @light {
     some(:lamp) | some(:laptop) => if @fear is :dark { :night_light } else { :all_clear }
