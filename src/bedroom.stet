@@ -97,6 +97,9 @@ pub fn Bedroom.new(take before: Memory, take rng: Rng) -> Bedroom {
   claim identical(result.night.agreed, old before.agreed)
   claim result.night.at == 0 and not result.night.has_kept_a_slip and not result.is_over()
 
+  // His workdays come in turn.
+  claim Int(result.night.today) == old before.nights % 4
+
   today = Workday.all[before.nights % Workday.all.size]
   night = Night(before.agreed, today, rng)
   Bedroom { shows_hints: before.endings.is_empty(), before, night }

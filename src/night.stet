@@ -33,6 +33,8 @@ pub type Night {
   claim if @slip is some(slip) {
     first_shows_at(tell(@agreed), tell(@agreed.after(slip.change)), @at)
   }
+  claim if @slip is some(slip) { not slips.is_from_another_day(slip.change, @today) }
+  claim every method { @today == old @today }
   // Dad only falls asleep before the end if a slip was let pass tonight.
   claim if not @has_kept_a_slip { @outcome != :dozed_off }
   // That's because until then, each line only brings its share of the story's sleepiness.
@@ -43,6 +45,7 @@ pub type Night {
 // Dad opens the book, and reads the first line.
 pub fn Night.new(take agreed: Version, today: Workday, take rng: Rng) -> Night {
   claim identical(result.agreed, old agreed)
+  claim result.today == today
   claim result.at == 0 and result.outcome is none and not result.has_kept_a_slip
 
   slip = slips.choose(agreed, 0, today, sleepiness_at_start, edit rng)

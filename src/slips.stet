@@ -55,7 +55,18 @@ fn cause_of(change: Change, agreed: Version, today: Workday) -> Cause? {
   }
 }
 
+// Whether the change brings in a word or a visitor from a kind of workday that isn't today's.
+pub spec fn is_from_another_day(change: Change, today: Workday) -> Bool {
+  match change {
+    :swap(_, text) =>
+      vocabulary.first_where(word => word.text == text)?.origin is some(:work(day)) and day != today
+    :put_in(passage) => passage.origin is :work(day) and day != today
+    :leave_out(_) => false
+  }
+}
+
 fn possible(agreed: Version, at: Size, today: Workday) -> List<Slip> {
+  claim every slip in result { not is_from_another_day(slip.change, today) }
   claim every slip in result {
     first_shows_at(tell(agreed), tell(agreed.after(slip.change)), at)
   }
@@ -81,6 +92,9 @@ pub fn choose(
   claim if result is some(slip) {
     first_shows_at(tell(agreed), tell(agreed.after(slip.change)), at)
   }
+
+  // Only today's work can wander into the story.
+  claim if result is some(slip) { not is_from_another_day(slip.change, today) }
 
   slips = possible(agreed, at, today)
   for cause in Cause.all {
