@@ -110,6 +110,14 @@ pub fn Bedroom.is_over(self) -> Bool { @has_quit or @night.outcome is not none }
 // What Dad would remember tomorrow if tonight stopped here.
 pub fn Bedroom.memory(self) -> Memory {
   claim identical(result.agreed, @night.agreed)
+  claim result.nights == @before.nights + 1
+
+  // No ending is forgotten, and tonight's only counts if he got to it.
+  claim every ending: Ending {
+    result.endings.has(ending)
+      == (@before.endings.has(ending)
+        or (@night.outcome is some(:stayed | :left) and ending == Plot(@night.agreed).ending()))
+  }
 
   var endings = @before.endings
   if @night.outcome is some(:stayed | :left) { endings.add(Plot(@night.agreed).ending()) }

@@ -22,6 +22,9 @@ Options is cli.Cli { save as "--save FOLDER", command as "COMMAND" }
 
 data AlreadyReading {}
 
+// Nothing is written but Dad's memory, and the folder and the lock that it needs.
+claim never uses files except [files.read, io.make_folders, io.lock, memory.save]
+
 fn Options.folder(self) -> Path {
   @save?.path()
     else settings.path("XDG_STATE_HOME/bedtime")
@@ -31,6 +34,18 @@ fn Options.folder(self) -> Path {
 }
 
 fn play(folder: Path, seed: Int) {
+  // Tonight starts from the memory in this folder, and only the bedroom's memory is saved there.
+  claim before Bedroom.new(remembered, _) {
+    last memory.load(from) returned loaded and from == folder and identical(loaded, remembered)
+  }
+
+  claim before memory.save(to, remembered) {
+    to == folder and last Bedroom.memory returned latest and identical(latest, remembered)
+  }
+
+  // Tomorrow is the next run, so the time can't matter.
+  claim never uses Clock except [io.lock]
+
   // The lock lasts all night, or two games would each save over what the other had agreed.
   io.make_folders(folder)
   _lock = io.lock("{folder}/", 0s) catch io.Error { reason: :busy, .. } { fail AlreadyReading {} }
@@ -56,6 +71,11 @@ fn play(folder: Path, seed: Int) {
 }
 
 fn run(options: Options) {
+  // `book` prints the original without reading the memory, and only playing saves.
+  claim if options.command is :book { memory.load never called }
+  claim before io.write_stdout(text) { options.command is not :book or text == layout.book }
+  claim if options.command is not :play { memory.save never called }
+
   match options.command {
     :play => play(options.folder(), options.seed else Random.below(Int.max_value()))
     :ours => io.write_stdout(layout.whole_story(memory.load(options.folder()).agreed))

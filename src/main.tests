@@ -46,6 +46,32 @@ test "tomorrow the wagon is right, and the book is unchanged" with scenarios {
   })
 }
 
+test "a memory that an earlier build saved still opens" with scenarios {
+  at_home(() => {
+    agreed = `{"swapped":[["beast","flagon"]],"told":[["scarf",false],["gary",true]]}`
+    write_file(save_file, `{"nights":6,"agreed":` + agreed + `,"endings":["lodger"]}`)
+    ours = run_command("ours").stdout
+    expect ours.starts_with("Mabel and the Flagon")
+    expect ours.contains("Gary from Sales") and not ours.contains("scarf")
+
+    tonight = run_command("").stdout
+    expect tonight.contains("night 7") and tonight.contains("meetings since nine")
+    expect read_file(save_file) == `{"nights":7,"agreed":` + agreed + `,"endings":["lodger"]}`
+  })
+}
+
+test "the memory is in the first of the usual folders that's set" with scenarios {
+  (settings, file): (List<Text>, Text) = each(
+    (["XDG_STATE_HOME=state", "LOCALAPPDATA=local", "HOME=home"], save_file),
+    (["LOCALAPPDATA=local", "HOME=home"], "local/bedtime/memory.json"),
+    (["HOME=home"], "home/.local/state/bedtime/memory.json"),
+  )
+  scenarios.run(main, autostart: false, settings: settings, scene: () => {
+    expect run_command(wagon_night, input: past_the_wagon).exit_code == 0
+    expect (read_file(file) else "").contains("wagon")
+  })
+}
+
 test "a kept slip survives the game being killed" with scenarios {
   at_home(() => {
     game = start_and_keep_the_wagon()
