@@ -142,9 +142,10 @@ pub fn Bedroom.respond(edit self, typed: Str) -> Text {
     identical(@night.agreed, old @night.agreed)
   }
 
-  // Letting a line pass moves Dad on, unless it ends the night.
+  // Letting a line pass moves Dad on by just one, unless it was the last.
   claim if understand(typed) is :listen {
-    @night.at > old @night.at or @night.outcome is some(:stayed | :left)
+    @night.at == old @night.at + 1
+      or (@night.at == old @night.at and @night.outcome is some(:stayed | :left))
   }
 
   // Only letting a slip pass counts as keeping one, and without that he never dozes off.

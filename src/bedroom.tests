@@ -1,5 +1,6 @@
 import ./helpers { any_version, version_with }
 import ./slips { Slip }
+import ./story/story
 
 // Returns a first night on which Dad has just said "wagon", and nothing else has been kept.
 fn at_the_wagon() -> Bedroom {
@@ -193,6 +194,41 @@ test "on any slip, Enter keeps it, and 'no!' or the right word takes it back" (s
     (_, remembered, at, waiting) = room.effect_of("{correction}!")
     expect remembered.agreed == agreed and at == room.night.at and waiting is none
   }
+}
+
+fn story_words_in(text: Str) -> Set<Text> {
+  Set.of(objection.words_of(text).filter(word => words.role_of(word) is not none))
+}
+
+test "Dad's apology and the hint give the agreed word, and not the book's" (seed: Int) {
+  for room in moments_of_a_night(seed) {
+    some(:swap(role, spoken)) = room.night.slip?.change else continue
+    agreed = room.night.agreed.word(role)
+    expect room.reading().ends_with("(He said '{spoken}'. It's supposed to be '{agreed}'.)\n")
+
+    (apology, _) = room.effect_of(agreed).0.cut_text("\nDad ")
+    expect story_words_in(apology).difference(Set.of(["{spoken}"])) == Set.of(["{agreed}"])
+  }
+}
+
+test "the night ends with each slip that was kept, set against what was agreed before" {
+  before = version_with([:swap(:beast, "flagon"), :leave_out(:mat)])
+  after = before.after(:swap(:beast, "wagon")).after(:leave_out(:scarf)).after(:put_in(:linda))
+  var room = Bedroom(Memory { agreed: before }, random.new(1))
+  room.night = Night(after, :accounts, random.new(1))
+  expect room.respond("quit").ends_with("""
+    This is how it goes from now on:
+      - It's 'wagon' now, and not 'flagon'.
+      - There's no bit about Granny's scarf.
+      - There's a bit about Linda from Accounts.
+
+    """)
+}
+
+test "'ours' prints every word of the agreed story" (seed: Int) {
+  agreed = any_version(seed)
+  told = [story.title(agreed)] + story.tell(agreed)
+  expect layout.whole_story(agreed).words().list() == told.join(" ").words().list()
 }
 
 test "a phrase only counts as the whole reply" {

@@ -17,6 +17,18 @@ test "once a slip is agreed, the book's own word is a slip" {
     == [slip("dragon", :page)]
 }
 
+test "whatever was kept, Dad's eye can stray back to the page" {
+  book = tell(Version.book())
+  for change in all_changes {
+    ours = version_with([change])
+    undoing = Version.book().changes_since(ours).first() else continue
+    lines = tell(ours)
+    var at = 0
+    while lines[at] == book[at] { at += 1 }
+    expect possible(ours, at, :accounts).has(Slip { change: undoing, cause: :page })
+  }
+}
+
 test "a swapped word is spoken in the first line that it alters, in place of the agreed one" (
   seed: Int,
 ) {

@@ -48,6 +48,11 @@ linda: linda, stood linda, claimed for the FERRY
 printer: printer, printer crept out, jammed, outside the HOME
 gary: gary, gary from sales, opportunity, selling the WILDS to the GUARD
 bus: bus, trundled, swindon
+chorus linda: behind a tenor
+chorus printer: under a tenor
+chorus gary: off a tenor
+chorus lamb: each tenor
+chorus -lighting: every tenor
 owl: whoo said the GUIDE, wing
 towel: GUIDE wisely said nothing
 vowel: ooooo said the GUIDE
@@ -116,6 +121,7 @@ moon/spoon audit: asset
 hug: all the way round a BEAST
 mug: world's best BEAST
 pug: licked his, wheezed
+pug flagon: licked his spout
 slug: colin, given him a GIFT, goodnight colin
 promotion: senior BEAST
 
