@@ -1,7 +1,9 @@
 # Notes
 
 ## Open questions about the spec
-None.
+- Should Dad hear a story word that touches a mark which isn't ASCII, as in "dragon…"? Today he
+  doesn't, so that right answer fails, and "no—rake" counts as a plain "no". Rule 4 suggests that he
+  should, but an earlier ticket asked for other replies to be answered as they were.
 
 ## Rules that must always hold
 1. A slip that I let pass is in every later mention, and every scene that depends on it copes. No

@@ -42,32 +42,54 @@ a night repeatable.
 ## What's proved, and what's tested
 
 Proved, for calls that return:
-- A kept slip sets its one word or line in the agreed version, and leaves the others alone. The
-  story then has that line just as you heard it, and every earlier line as it was.
-- Nothing changes the agreed version except a reply that Dad takes as letting a slip pass.
-- A line that was read as agreed can't be corrected. A swapped word is corrected exactly when you ask
-  for the agreed word, and for no story word that's neither agreed nor Dad's slip.
-- A skipped or added line is taken back by any objection in which Dad finds the word "no", unless
-  he finds that it asks for a story word that isn't agreed.
-- A right correction removes the slip, and wakes Dad a little unless he's wide awake. A wrong one
-  changes nothing.
-- Dad's memory decodes to what was encoded, and a night starts from the memory that it's given.
-- `book` at bedtime always prints the same text, which is fixed when the program is built.
+- **Replies.** Enter, or one of the ways to say yes in NOTES.md, lets a line pass and moves Dad on.
+  Nothing else does, and nothing else changes the agreed version.
+- **Kept slips.** A kept slip sets its one word or line in the agreed version, and leaves the others
+  alone. The story then has that line just as you heard it, and every earlier line as it was.
+- **The plot.** The scenes are given every agreed word and line. What Mabel pays the guard with,
+  what keeps her warm and which ending she gets all follow from those, and use only what she has.
+  When she cheers the beast up, she doesn't share a snack that she never packed, or that the guard
+  has kept. The rest of the scenes' wording is only tested.
+- **Corrections.** Whatever Dad takes as a correction is judged against the agreed version. A right
+  one removes the slip, wakes him a little unless he's wide awake, and has him read the agreed line.
+  Any other changes nothing.
+  - A line that was read as agreed can't be corrected.
+  - A swapped word is corrected exactly when you ask for the agreed word, and for no story word
+    that's neither agreed nor Dad's slip.
+  - A skipped or added line is never taken back if you ask for a story word that isn't agreed.
+    Otherwise "no" always takes it back, and the claims in src/objection.stet list exactly which
+    other key words do.
+  - These rules start from the words that Dad finds in your reply. The build checks that he finds
+    `no` and each story word when it's typed alone, in lower case, with or without a `!`. Finding
+    them in other replies is only tested.
+- **Sleep.** Dad never dozes off before the end unless you let a slip pass that night. A kept slip
+  makes him sleepier. He dozes off just when his sleepiness is full, and stays just when he gets to
+  the end with at least eight tenths of it.
+- **Work.** His workdays come in turn, and only today's brings a word or a visitor into the story.
+- **Memory.** It decodes to what was encoded. A night starts from what was loaded from the save
+  folder, and what's saved there is the agreed version, the count of nights and the endings heard.
+  The clock plays no part. That each change does get saved is only tested.
+- **The book.** `book` always prints the same text, which is fixed when the program is built. As a
+  command, it never loads Dad's memory.
 
 Only tested:
-- That every later mention uses the kept word, and that later scenes and endings cope with it,
-  including what kind of creature Mabel is.
-- Working out what you meant from what you typed, and judging other objections to skipped or added
-  lines.
-- That the book's text is the one in test/book.txt.
-- That Dad slips more as he tires, and that each ending can be reached.
+- That every later mention uses the kept word, and that each scene's wording copes with it,
+  including what kind of creature Mabel is. test/consequences.txt lists what each word and line
+  brings with it, and several hundred versions are held to that. A detail that isn't on the list,
+  in a line that has one that is, could still be wrong.
+- Picking the words out of what you typed, and which words name each skipped or added line.
+- That the book's text is the one in test/book.txt, and that `ours` prints the whole agreed story.
+- The wording of Dad's answers and of the hints, the row of z's, and how lines are wrapped.
+- That Dad slips more as he tires, that his eye can stray back to the page, and that each ending can
+  be reached.
 - Saving and loading the file, including after a kill, on a full disk and beside a second game.
 
-A saved memory is checked for words that Dad doesn't know each time that it's loaded.
+Checked as the program runs: that a version has only words that Dad knows, each time that one is
+loaded or changed.
 
 ## The code
 
 src/words.stet and src/version.stet say what can change, and src/story/ tells the story in any
 version. A slip is any change that first shows on the line that Dad has reached (src/slips.stet), so
-a new word only needs its row and its scenes. src/night.stet and src/objection.stet have the rules,
-and src/bedroom.stet the conversation.
+a new word only needs its row, its scenes and its phrases in test/consequences.txt. src/night.stet
+and src/objection.stet have the rules, and src/bedroom.stet the conversation.
