@@ -21,6 +21,24 @@ test "there are many ways to ask for the right word" {
   expect verdict([], beast("wagon"), said) == :right
 }
 
+test "a story word is heard beside a curly quote, a dash, an ellipsis or a face" {
+  said = each(
+    "dragon…",
+    "“dragon”",
+    "dragon😠",
+    "it isn’t a flagon, it’s a dragon",
+    "no it's not—dragon",
+    "no it's not - dragon",
+  )
+  expect verdict([], beast("wagon"), said) == :right
+}
+
+test "such a mark doesn't hide a wrong word, or a 'not'" {
+  expect verdict([], :leave_out(:packing), "no—rake") == :misremembered(:snack)
+  expect verdict([], :leave_out(:packing), "no, it isn’t a rake") == :right
+  expect verdict([], beast("wagon"), "it isn’t a dragon") == :unclear
+}
+
 test "a swapped word needs more than a protest" {
   said = each(
     "no",
