@@ -184,6 +184,33 @@ test "on any line, 'skip it' is a 'no!', except where he has already skipped" (s
   }
 }
 
+test "on any line, it makes no difference if the keyboard curls the punctuation" (seed: Int) {
+  var rng = random.new(seed)
+  for room in moments_of_a_night(seed) {
+    role = if room.night.slip?.change is some(:swap(slipped, _)) {
+      slipped
+    } else {
+      words.Role.beast
+    }
+
+    word = room.night.agreed.word(role)
+    replies: List<Text> = [
+      "{word}...",
+      "it isn't '{word}'",
+      "no--{word}",
+      "don't skip it",
+      "I don't mind...",
+      "why not...",
+      "skip it...",
+      "ok...",
+      "...",
+    ]
+    plain = replies[rng.below(replies.size)]
+    curled = plain.replace(" '", " ‘").replace("'", "’").replace("...", "…").replace("--", "—")
+    expect room.effect_of(curled) == room.effect_of(plain)
+  }
+}
+
 test "on any slip, Enter keeps it, and 'no!' or the right word takes it back" (seed: Int) {
   for room in moments_of_a_night(seed) {
     change = room.night.slip?.change else continue

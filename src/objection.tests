@@ -143,6 +143,48 @@ test "a refusal takes back a skipped or added line, unless it asks for a wrong w
   }
 }
 
+test "whatever mark touches a story word, Dad hears the word" (drawn: Char) {
+  for mark in [drawn] + marks.join("").char_list() {
+    if unicode.is_letter(mark) { continue }
+    for word in vocabulary {
+      expect Objection("oh{mark}{word.text}{mark}").asked_for == [word]
+    }
+  }
+}
+
+const denials: List<Text> = ["not ", "never the ", "it isn't a ", "it wasn’t an ", "not\u{a0}"]
+
+const quotes: List<(Text, Text)> = [
+  ("", ""),
+  ("'", "'"),
+  ("\"", "\""),
+  ("‘", "’"),
+  ("“", "”"),
+  ("«", "»"),
+]
+
+const pauses: List<Text> = [", ", "! ", "? ", "...", "…", " - ", "--", " – ", "—", "，", " 😠 "]
+
+test "a reply asks for just the words that it doesn't deny, however it's punctuated" (seed: Int) {
+  var rng = random.new(seed), reply = "", wanted = List<Word>()
+  for word in rng.sample(vocabulary, 6) {
+    denial = denials[rng.below(denials.size)]
+    match rng.below(3) {
+      0 => reply += denial
+      1 => {
+        reply += denial + pauses[rng.below(pauses.size)]  // As in "no it's not... dragon".
+        wanted.push(word)
+      }
+      else => wanted.push(word)
+    }
+
+    (open, close) = quotes[rng.below(quotes.size)]
+    reply += open + word.text + close + pauses[rng.below(pauses.size)]
+  }
+
+  expect Objection(reply).asked_for == wanted
+}
+
 test "a line that was read properly stands" {
   expect verdict([], none, each("no", "dragon", "you skipped a bit")) == :no_slip
   expect verdict([], none, each("I love you", "🐉", "12")) == :chatter
