@@ -1,9 +1,7 @@
 # Notes
 
 ## Open questions about the spec
-- Should Dad hear a story word that touches a mark which isn't ASCII, as in "dragon…"? Today he
-  doesn't, so that right answer fails, and "no—rake" counts as a plain "no". Rule 4 suggests that he
-  should, but an earlier ticket asked for other replies to be answered as they were.
+None.
 
 ## Rules that must always hold
 1. A slip that I let pass is in every later mention, and every scene that depends on it copes. No
@@ -33,6 +31,8 @@
   line, gets "Mm-hm." on a skipped one, where the slip goes on waiting, and elsewhere is like "no!".
   These four count only as the whole reply, in any capitals, with any of `.`, `!` and `?` at the end,
   and with a straight, curly or missing apostrophe.
+- Dad hears a word whatever marks touch it, and "…" counts as "...". A story word straight after
+  "not" or "isn't a" isn't asked for, unless a pause such as a comma or a dash comes between.
 - An added line is taken back by any reply that has "no", "nope", "wrong", or both "made" and "up",
   unless it asks for a story word that isn't agreed. "you skipped a bit" alone is unclear there.
 - Only a moose's nose fits into her home. A grouse has a beak wherever the others have a nose or a

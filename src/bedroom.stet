@@ -45,7 +45,7 @@ table is_consent(phrase: Str) -> Bool {
 
 // The ways to say yes that NOTES.md gives. This is written apart from the tables, to judge them.
 spec fn says_yes(typed: Str) -> Bool {
-  word = typed.trim().lower_ascii().trim_chars(ascii_set(".!"))
+  word = typed.trim().lower_ascii().replace("…", "...").trim_chars(ascii_set(".!"))
   phrase = as_phrase(typed)
   word is "y" | "yes" | "ok" | "okay" | "go on" | "keep" | "keep it"
     or phrase is "why not" | "what happens next"
@@ -59,7 +59,7 @@ fn understand(typed: Str) -> Request {
   if is_consent(as_phrase(typed)) { return :listen }
 
   lower = typed.trim().lower_ascii()
-  bare = lower.trim_chars(ascii_set(".!"))
+  bare = lower.replace("…", "...").trim_chars(ascii_set(".!"))
 
   // A lone "!" mustn't be taken for silence, which would keep the slip.
   request(if bare.is_empty() { lower } else { bare })

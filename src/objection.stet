@@ -3,8 +3,6 @@ import unicode
 import ./version { Change, Passage, Version }
 import ./words { Role, Word, vocabulary }
 
-const not_letters = ascii_set_where(c => c is not 'a'..='z')
-
 // "t" is what's left of the end of "isn't" or "didn't".
 const negations: List<Text> = ["not", "t", "isnt", "wasnt", "didnt", "doesnt", "never"]
 const articles: List<Text> = ["a", "an", "the"]
@@ -29,7 +27,7 @@ table cues(passage: Passage) -> Str {
 pub fn words_of(text: Str) -> List<Text> {
   lower = text.lower_ascii()
   var found = List<Text>()
-  for word in lower.split_in(not_letters) {
+  for word in unicode.split_where(lower, c => not unicode.is_letter(c)) {
     if not word.is_empty() { found.push(word) }
   }
 
@@ -37,7 +35,9 @@ pub fn words_of(text: Str) -> List<Text> {
 }
 
 // The form in which a whole reply is compared with a set phrase, such as "skip it".
-pub fn as_phrase(typed: Str) -> Text { typed.trim().trim_end_chars(ascii_set(".!?")).lower_ascii() }
+pub fn as_phrase(typed: Str) -> Text {
+  typed.replace("…", "...").trim().trim_end_chars(ascii_set(".!?")).lower_ascii()
+}
 
 // `asked_for` has the story's words that were said, apart from those after a "not".
 pub data Objection { typed: Text, said: List<Text>, asked_for: List<Word> }
@@ -46,11 +46,19 @@ fn story_word(text: Str) -> Word? {
   vocabulary.first_where(word => word.text.trim_suffix("s") == text.trim_suffix("s"))
 }
 
-const punctuation = ascii_set(",.;:!?")
+// A "not" doesn't reach past a pause. Beyond ASCII, any mark but a quote is one, such as "…" or
+// "😠".
+fn is_pause(c: Char) -> Bool {
+  match c {
+    ',' | '.' | ';' | ':' | '!' | '?' | '-' => true
+    '‘'..='\u{201f}' | '«' | '»' | '‹' | '›' | '´' | '′' => false
+    else => Int(c) > 127 and not unicode.is_letter(c) and not c.is_space()
+  }
+}
 
 pub fn Objection.new(text: Str) -> Objection {
   var asked_for = List<Word>()
-  for clause in text.split_in(punctuation) {
+  for clause in unicode.split_where(text, is_pause) {
     var is_negated = false
     for said in words_of(clause) {
       if not is_negated and story_word(said) is some(word) { asked_for.push(word) }
@@ -63,12 +71,7 @@ pub fn Objection.new(text: Str) -> Objection {
 
 fn Objection.uses_any(self, choices: [Text]) -> Bool { @said.any(word => choices.has(word)) }
 
-// This also hears a word that touches a mark which isn't ASCII, as in "no…", where `said` doesn't.
-pub fn Objection.has_word(self, word: Str) -> Bool {
-  unicode
-    .split_where(@typed, c => not unicode.is_letter(c))
-    .any(part => part.equals_no_case_ascii(word))
-}
+pub fn Objection.has_word(self, word: Str) -> Bool { @said.has(word) }
 
 pub fn Objection.asks_for(self, text: Str) -> Bool { @asked_for.any(word => word.text == text) }
 
