@@ -87,6 +87,13 @@ test "on a later night, the book's own word is a slip that can be corrected" {
   expect 0 < strays < 15
 }
 
+test "Dad's eye is seen to stray on the very first line too" {
+  agreed = version_with([:swap(:hero, "moose")])
+  opening = Bedroom(Memory { nights: 2, agreed }, random.new(16)).opening()
+  expect opening.contains("brave mouse")
+  expect opening.contains("eye strays")
+}
+
 test "'no, we skip that bit' takes back a line that we had agreed to leave out" {
   agreed = version_with([:leave_out(:packing)])
   var room = after_listening(Memory { nights: 1, agreed }, 1, 7)
