@@ -245,6 +245,19 @@ test "Dad's apology and the hint give the agreed word, and not the book's" (seed
   }
 }
 
+test "on any line, Dad's eye is seen to stray just when he goes back to the book" {
+  for seed in 0..60 {
+    var room = Bedroom(Memory { nights: seed, agreed: any_version(seed) }, random.new(seed))
+    var printed = room.opening()
+    while not room.is_over() {
+      undoings = version_with([]).changes_since(room.night.agreed)
+      goes_back = room.night.slip is some(slip) and undoings.has(slip.change)
+      expect printed.contains("eye strays") == goes_back
+      printed = room.respond("")
+    }
+  }
+}
+
 test "the night ends with each slip that was kept, set against what was agreed before" {
   before = version_with([:swap(:beast, "flagon"), :leave_out(:mat)])
   after = before.after(:swap(:beast, "wagon")).after(:leave_out(:scarf)).after(:put_in(:linda))
