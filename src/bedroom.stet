@@ -129,7 +129,7 @@ pub fn Bedroom.opening(self) -> Text {
   text += if @before.nights == 0 { help } else { "Press Enter to listen, or type help.\n" }
   text += "\n" + paragraph("", patter.arrival(@night.today))
   text += paragraph("", patter.recollection(@night.agreed))
-  text + "\n" + @reading()
+  text + "\n" + @first_reading()
 }
 
 pub fn Bedroom.respond(edit self, typed: Str) -> Text {
@@ -207,6 +207,12 @@ fn Bedroom.reading(self) -> Text {
   line
 }
 
+// Without the aside, it would look as if he had forgotten what was agreed.
+fn Bedroom.first_reading(self) -> Text {
+  if @night.slip?.cause != :page { return @reading() }
+  aside("Dad's eye strays to what's printed on the page.") + @reading()
+}
+
 fn Bedroom.listen(edit self) -> Text {
   @night.let_pass()
 
@@ -227,12 +233,7 @@ fn Bedroom.listen(edit self) -> Text {
     text += aside("{droop.sign} {@night.lines_left().with_noun("line", "lines")} to go.")
   }
 
-  // Without this, it would look as if he had forgotten what was agreed.
-  if @night.slip?.cause == :page {
-    text += aside("Dad's eye strays to what's printed on the page.")
-  }
-
-  text + @reading()
+  text + @first_reading()
 }
 
 fn Bedroom.object(edit self, objection: Objection) -> Text {
