@@ -115,6 +115,11 @@ test "Dad doesn't remember a rake that Mabel no longer packs" {
   expect not recollection(ours).contains("rake")
 }
 
+test "a troll who stamped doesn't remind Dad of a stamp that Mabel no longer takes" {
+  ours = Version.book().after(:swap(:light, "stamp")).after(:leave_out(:lighting))
+  expect not recollection(ours).contains("stamp")
+}
+
 test "the meter shows eight z's from the moment that Dad is too sleepy to leave" {
   expect meter(799) == "zzzzzzz..." and droop(799) == :slumped
   expect meter(800) == "zzzzzzzz.." and droop(800) == :lying_down
