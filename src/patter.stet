@@ -120,6 +120,17 @@ test "a troll who stamped doesn't remind Dad of a stamp that Mabel no longer tak
   expect not recollection(ours).contains("stamp")
 }
 
+test "Dad remembers a new word unless the line that brings it in is left out" {
+  for word in words.vocabulary {
+    if word.origin is :book or word.role is :beast { continue }  // The beast is in the title.
+    for passage in version.Passage.all {
+      ours = Version.book().after(:swap(word.role, word.text)).after(:leave_out(passage))
+      is_gone = (word.role, passage) is (:snack, :packing) | (:light, :lighting)
+      expect recollection(ours).contains("The one with the {word.text}?") != is_gone
+    }
+  }
+}
+
 test "the meter shows eight z's from the moment that Dad is too sleepy to leave" {
   expect meter(799) == "zzzzzzz..." and droop(799) == :slumped
   expect meter(800) == "zzzzzzzz.." and droop(800) == :lying_down
