@@ -1,5 +1,6 @@
 // Everything that's said and done in the bedroom, apart from the story itself.
 import ./night { Outcome, too_sleepy_to_leave }
+import ./objection { words_of }
 import ./slips { Sleepiness, Slip, asleep }
 import ./story/story
 import ./version { Change, Version }
@@ -13,10 +14,10 @@ pub table arrival(today: Workday) -> Str {
 }
 
 pub fn recollection(agreed: Version) -> Text {
-  text = story.tell(agreed).join(" ")
+  told = words_of(story.tell(agreed).join(" "))
   favourites = agreed.changes_since(Version.book()).filter_map(change => match change {
     :swap(:beast, _) | :leave_out(_) => none
-    :swap(_, word) if not text.contains(" {word}") => none  // Its line has since been skipped.
+    :swap(_, word) if not told.has(word) => none  // Its line has since been skipped.
     :swap(_, word) => some("the {word}")
     :put_in(passage) => some("{passage.about}")
   })
