@@ -81,6 +81,16 @@ test "a kept slip survives the game being killed" with scenarios {
   })
 }
 
+test "a night that's stopped before any reply still counts" with scenarios {
+  at_home(() => {
+    game = start_command(wagon_night)
+    expect becomes_true(1m, () => game.stdout().contains("Once upon a time"))
+    game.signal(:kill)
+    _ = game.wait_for_exit(1m)
+    expect run_command("").stdout.contains("night 2")
+  })
+}
+
 test "a second game is turned away, but both versions can still be read" with scenarios {
   at_home(() => {
     game = start_and_keep_the_wagon()
