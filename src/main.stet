@@ -43,6 +43,16 @@ fn play(folder: Path, seed: Int) {
     to == folder and last Bedroom.memory returned latest and identical(latest, remembered)
   }
 
+  // Nothing is printed until the night so far has been saved, so it's remembered however the run
+  // ends.
+  claim before io.write_stdout(_) {
+    last Bedroom.memory returned latest and last memory.save(_, kept) returned _ and kept == latest
+  }
+
+  claim before io.write_stdout(_) {
+    after Bedroom.respond returned _ { Bedroom.memory called }
+  }
+
   // Tomorrow is the next run, so the time can't matter.
   claim never uses Clock except [io.lock]
 
