@@ -38,6 +38,7 @@ None.
 - Only a moose's nose fits into her home. A grouse has a beak wherever the others have a nose or a
   chin. She has no teeth, but if the brushing is skipped, she still "hadn't brushed her teeth".
 - Dad has four kinds of workday, in turn. Only today's can bring something new into the story.
+- A night counts as soon as Dad begins, even if the game is stopped before any reply.
 - Only one game can use a save folder at a time. `ours` and `book` work meanwhile.
 - If the memory can't be read or saved, the program says so and exits with 1, and the file stays as
   it was. `book` never reads it.

@@ -68,7 +68,7 @@ Proved, for calls that return:
 - **Work.** His workdays come in turn, and only today's brings a word or a visitor into the story.
 - **Memory.** It decodes to what was encoded. A night starts from what was loaded from the save
   folder, and what's saved there is the agreed version, the count of nights and the endings heard.
-  The clock plays no part. That each change does get saved is only tested.
+  Nothing is printed during a night until those have been saved. The clock plays no part.
 - **The book.** `book` always prints the same text, which is fixed when the program is built. As a
   command, it never loads Dad's memory.
 

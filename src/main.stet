@@ -60,19 +60,22 @@ fn play(folder: Path, seed: Int) {
   io.make_folders(folder)
   _lock = io.lock("{folder}/", 0s) catch io.Error { reason: :busy, .. } { fail AlreadyReading {} }
 
-  var saved = memory.load(folder)
-  var room = Bedroom(saved, random.new(seed)), input = io.stdin()
+  var room = Bedroom(memory.load(folder), random.new(seed)), input = io.stdin()
+  var saved = room.memory()
+  memory.save(folder, saved)
   io.write_stdout(room.opening())
   while not room.is_over() {
+    invariant last memory.save(_, kept) returned _ and identical(kept, saved)
+
     reply = if input.read_line() is some(line) {
       room.respond(line.utf8_lossy())
     } else {
       room.quit()
     }
 
-    // Saving comes first, so that whatever has been printed is remembered however the run ends.
-    if room.memory() != saved {
-      saved = room.memory()
+    latest = room.memory()
+    if latest != saved {
+      saved = latest
       memory.save(folder, saved)
     }
 
