@@ -133,7 +133,12 @@ test "Dad doesn't read on from a slip that couldn't be saved" with scenarios {
 }
 
 test "a damaged memory is reported and left alone" with scenarios {
-  damaged = each("", `{"nights":-1}`, `{"agreed":{"swapped":[["beast","towel"]],"told":[]}}`)
+  damaged = each(
+    "",
+    `{"nights":-1}`,
+    `{"nights":72057594037927936}`,
+    `{"agreed":{"swapped":[["beast","towel"]],"told":[]}}`,
+  )
   at_home(() => {
     write_file(save_file, damaged)
     refused = run_command("", input: "\n")
