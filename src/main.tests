@@ -132,6 +132,22 @@ test "Dad doesn't read on from a slip that couldn't be saved" with scenarios {
   })
 }
 
+test "whatever count is saved, the next night is played or the file is left alone" (drawn: Int)
+    with scenarios {
+  nights = each(drawn, Size.largest() - 1, Size.largest(), Size.largest() + 1)
+  at_home(() => {
+    saved = "\{\"nights\":{nights}}"
+    write_file(save_file, saved)
+    run = run_command("", input: "\n")
+    if 0 <= nights < Size.largest() {
+      expect run.exit_code == 0 and run.stdout.contains("night {nights + 1}\n")
+    } else {
+      expect run.exit_code == 1 and run.stderr.contains("can't read memory.json")
+      expect read_file(save_file) == saved
+    }
+  })
+}
+
 test "a damaged memory is reported and left alone" with scenarios {
   damaged = each(
     "",
