@@ -22,7 +22,12 @@ pub fn load(folder: Path) -> Memory {
     return Memory {}
   }
 
-  json.decode_saved<Memory>(saved) catch reason { fail Unreadable { reason } }
+  memory = json.decode_saved<Memory>(saved) catch reason { fail Unreadable { reason } }
+  if memory.nights == Size.largest() {
+    fail Unreadable { reason: json.Error { path: "", reason: "the count of nights is too large" } }
+  }
+
+  memory
 }
 
 pub fn save(folder: Path, memory: Memory) { io.save("{folder}/memory.json", json.encode(memory)) }
