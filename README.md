@@ -43,7 +43,10 @@ a night repeatable.
 
 Proved, for calls that return:
 - **Replies.** Enter, or one of the ways to say yes in NOTES.md, lets a line pass and moves Dad on.
-  Nothing else does, and nothing else changes the agreed version.
+  Nothing else does, not even the end of the input, and nothing else changes the agreed version.
+  Setting aside the capitals and end marks of a phrase such as "Why not?" is only tested.
+- **Reading.** The opening, and each Enter that doesn't end the night, give Dad's line with his slip
+  in it. `think` gives the agreed line.
 - **Kept slips.** A kept slip sets its one word or line in the agreed version, and leaves the others
   alone. The story then has that line just as you heard it, and every earlier line as it was.
 - **The plot.** The scenes are given every agreed word and line. What Mabel pays the guard with,

@@ -125,6 +125,8 @@ pub fn Bedroom.memory(self) -> Memory {
 }
 
 pub fn Bedroom.opening(self) -> Text {
+  claim result.ends_with(@reading())
+
   var text = "THAT'S NOT HOW IT GOES: night {@before.nights + 1}\n\n"
   text += if @before.nights == 0 { help } else { "Press Enter to listen, or type help.\n" }
   text += "\n" + paragraph("", patter.arrival(@night.today))
@@ -168,6 +170,10 @@ pub fn Bedroom.respond(edit self, typed: Str) -> Text {
   // No other request keeps a slip, takes one back or makes Dad sleepier.
   claim if understand(typed) is not :listen | :object { identical(@night, old @night) }
 
+  // Dad reads the next line out with its slip, so she hears whatever she may go on to keep.
+  claim if understand(typed) is :listen and not @is_over() { result.ends_with(@reading()) }
+
+  claim if understand(typed) is :think { result == aside("It goes: {@night.agreed_line()}") }
   claim if understand(typed) is :book { result.starts_with(layout.book) }
   claim if understand(typed) is :ours { result.starts_with(layout.whole_story(@night.agreed)) }
 
@@ -199,6 +205,8 @@ fn Bedroom.dad(self, text: Str) -> Text {
 }
 
 fn Bedroom.reading(self) -> Text {
+  claim result.starts_with(@dad(@night.spoken_line()))
+
   line = @dad(@night.spoken_line())
   if @shows_hints and @night.slip is some(slip) {
     return line + aside(patter.hint(slip.change, @night.agreed))

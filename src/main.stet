@@ -43,10 +43,15 @@ fn play(folder: Path, seed: Int) {
     to == folder and last Bedroom.memory returned latest and identical(latest, remembered)
   }
 
+  // Dad only responds to a line that was typed, so the end of the input can't pass for Enter.
+  claim before Bedroom.respond(_, typed) {
+    last io.Reader.read_line returned some(line) and typed == line.utf8_lossy()
+  }
+
   // Nothing is printed until the night so far has been saved, so it's remembered however the run
   // ends.
   claim before io.write_stdout(_) {
-    last Bedroom.memory returned latest and last memory.save(_, kept) returned _ and kept == latest
+    last Bedroom.memory returned latest and last memory.save(_, kept) returned _ and latest == kept
   }
 
   claim before io.write_stdout(_) {
