@@ -1,7 +1,14 @@
 # Notes
 
 ## Open questions about the spec
-None.
+- Does a line that Dad reached by skipping count as "already read" (rule 8), once the skip has been
+  corrected? Today it doesn't, since that reading was taken back. So he can skip the scarf and read
+  "her little lamp", go back for the scarf, and then read "her little stamp" (a fresh save,
+  `--seed 25`, eight Enters, `no!`, Enter). The alternative is that he always gets that line right,
+  which would change the slips that many seeds give.
+- Should "Downhill All the Way" be reworded? It says that the wagon has "never once been able to get
+  over" his doorstep, though he left wheel ruts across Mabel's lawn. It stands for now, since an
+  earlier ticket asked for the other lines to stay as they are.
 
 ## Rules that must always hold
 1. A slip that I let pass is in every later mention, and every scene that depends on it copes. No
@@ -35,6 +42,8 @@ None.
   "not" or "isn't a" isn't asked for, unless a pause such as a comma or a dash comes between.
 - An added line is taken back by any reply that has "no", "nope", "wrong", or both "made" and "up",
   unless it asks for a story word that isn't agreed. "you skipped a bit" alone is unclear there.
+- A line that's left out keeps its word. If the cake became a rake, it's still a rake when the packing
+  comes back, and Dad insists on the rake meanwhile.
 - Only a moose's nose fits into her home. A grouse has a beak wherever the others have a nose or a
   chin. She has no teeth, but if the brushing is skipped, she still "hadn't brushed her teeth".
 - Dad has four kinds of workday, in turn. Only today's can bring something new into the story.
