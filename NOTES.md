@@ -1,20 +1,13 @@
 # Notes
 
 ## Open questions about the spec
-- Does a line that Dad reached by skipping count as "already read" (rule 8), once the skip has been
-  corrected? Today it doesn't, since that reading was taken back. So he can skip the scarf and read
-  "her little lamp", go back for the scarf, and then read "her little stamp" (a fresh save,
-  `--seed 25`, eight Enters, `no!`, Enter). The alternative is that he always gets that line right,
-  which would change the slips that many seeds give.
-- Should "Downhill All the Way" be reworded? It says that the wagon has "never once been able to get
-  over" his doorstep, though he left wheel ruts across Mabel's lawn. It stands for now, since an
-  earlier ticket asked for the other lines to stay as they are.
+None.
 
 ## Rules that must always hold
 1. A slip that I let pass is in every later mention, and every scene that depends on it copes. No
    later scene forgets what kind of creature we have agreed that Mabel is.
 2. Nothing changes our story except a slip that I let pass, and that never contradicts what I've
-   already heard tonight.
+   already heard tonight, apart from a reading that was taken back.
 3. My corrections are judged against the version that we've agreed so far, and not the book.
 4. When I'm right, Dad takes the slip back and wakes a little. When I'm wrong, nothing changes.
 5. Tomorrow Dad remembers our version as the right one.
@@ -22,10 +15,15 @@
 7. I can't demand the book's word back. But on a later night Dad's eye may stray to the printed page,
    and that's a slip like any other, to correct or to keep.
 8. Dad only slips where a thing first matters, and never on something that he has already read
-   tonight.
+   tonight, unless that reading was taken back.
 9. Tomorrow is the next run of the program, whatever the clock says.
 10. On a skipped or added line, a reply that says "no", and asks for no wrong story word, always
     takes the slip back.
+11. A reading that was taken back doesn't count as read. Once I correct a skip, the line that Dad had
+    jumped to is still to come, and he may slip on it like any other.
+12. No later scene denies what the wagon did earlier in the story.
+13. Dad never takes a memory that he can't read for a first night, and never saves over it. Only a
+    missing file means a first night.
 
 ## Other rules
 - Dad makes at most one slip in a line, and rereads a corrected line without another.
