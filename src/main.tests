@@ -46,6 +46,32 @@ test "tomorrow the wagon is right, and the book is unchanged" with scenarios {
   })
 }
 
+test "once a skip is corrected, Dad may slip on the line that he had jumped to" with scenarios {
+  up_to_the_stamp = """
+    Dad zzz.......  She took her little lamp, to light the way.
+        (He has skipped the bit about Granny's scarf.)
+    Dad zz........  'Oh, the bit about Granny's scarf. I was saving it for later.'
+    Dad zz........  She put on the red scarf that Granny had knitted.
+    Dad zzz.......  She took her little stamp, to light the way.
+        (He said 'stamp'. It's supposed to be 'lamp'.)
+    """
+  corrected = """
+    Dad zz........  'Mm? Yes, lamp. I was just checking that you were listening.'
+    Dad zz........  She took her little lamp, to light the way.
+    Dad zz........  Then off she scampered, following the scorch marks.
+    """
+  kept = "Dad zzz.......  Then off she scampered, following the scorch marks."
+  (reply, answer, light): (Text, Text, Text) =
+    each(("lamp!\n\n", corrected, "lamp"), ("\n", kept, "stamp"))
+  at_home(() => {
+    tonight = run_command("--seed 25", input: "\n".repeat(8) + "no!\n\n{reply}quit\n")
+    expect tonight.exit_code == 0
+    expect tonight.stdout.contains("{up_to_the_stamp}\n{answer}\nYour eyes close first.")
+    expect tonight.stdout.contains("It's 'stamp' now, and not 'lamp'.") == (light == "stamp")
+    expect run_command("ours").stdout.contains("had knitted.\n  She took her little {light},")
+  })
+}
+
 test "a memory that an earlier build saved still opens" with scenarios {
   at_home(() => {
     agreed = `{"swapped":[["beast","flagon"]],"told":[["scarf",false],["gary",true]]}`
