@@ -72,6 +72,66 @@ test "once a skip is corrected, Dad may slip on the line that he had jumped to" 
   })
 }
 
+const wagon_and_ramp = `["beast","wagon"],["light","ramp"]`
+
+fn save_two_nights(swapped: Str, told: Str = "") {
+  agreed = `{"swapped":[` + swapped + `],"told":[` + told + `]}`
+  write_file(save_file, `{"nights":2,"agreed":` + agreed + `,"endings":[]}`)
+}
+
+test "the wagon who rutted the lawn only has to take off his brake" with scenarios {
+  (more_swapped, told): (Text, Text) = each(
+    ("", ""),
+    (`,["hero","moose"],["prize","spoon"],["peak","fountain"],["fear","shark"]`, `["bus",true]`),
+  )
+  at_home(() => {
+    save_two_nights(wagon_and_ramp + more_swapped, told)
+    ours = run_command("ours").stdout
+    expect ours.contains("he had left wheel ruts all across the lawn.")
+    expect ours.contains(
+      "\n  Then Mabel had an idea. She laid her ramp on the doorstep, climbed aboard,"
+        + "\n  and told him to take off his brake.\n  WHEEE!"
+    )
+  })
+}
+
+test "a seeded night has its usual slips on the way to 'Downhill All the Way'" with scenarios {
+  // Each reply comes after this many Enters.
+  corrections: List<(Int, Text)> = [
+    (5, "wagon!"),
+    (8, "owl!"),
+    (2, "no!"),
+    (8, "mountain!"),
+    (3, "bell!"),
+    (9, "hug!"),
+    (5, "song!"),
+    (4, "no!"),
+  ]
+  typed = corrections.map(((enters, reply)) => "\n".repeat(enters) + "{reply}\n").join("")
+  at_home(() => {
+    save_two_nights(wagon_and_ramp)
+    tonight = run_command("--seed 1", input: typed + "\n".repeat(4)).stdout
+    hints = tonight.lines().filter_map(line => line.strip_prefix("    (He ")?.trim_suffix(")"))
+    expect hints.join("\n") == """
+      said 'dragon'. It's supposed to be 'wagon'.
+      said 'towel'. It's supposed to be 'owl'.
+      has skipped the bit about saying please.
+      said 'fountain'. It's supposed to be 'mountain'.
+      said 'shell'. It's supposed to be 'bell'.
+      said 'promotion'. It's supposed to be 'hug'.
+      said 'slideshow'. It's supposed to be 'song'.
+      has skipped the bit about brushing teeth.
+      """
+    expect tonight.contains("The story goes just as it did before.")
+    expect tonight.contains("Tonight's ending was 'Downhill All the Way'.")
+    expect tonight.contains("""
+      Dad zzzzz.....  Then Mabel had an idea. She laid her ramp on the doorstep,
+                      climbed aboard, and told him to take off his brake.
+      Dad zzzzz.....  WHEEE!
+      """)
+  })
+}
+
 test "a memory that an earlier build saved still opens" with scenarios {
   at_home(() => {
     agreed = `{"swapped":[["beast","flagon"]],"told":[["scarf",false],["gary",true]]}`
