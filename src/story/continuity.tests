@@ -3,6 +3,7 @@ import random
 import /src/helpers { any_version }
 import /src/version { Passage, Version }
 import /src/words { Role, vocabulary }
+import ./plot { Plot }
 import ./story { tell }
 
 // The names that the list can use: each agreed word and line, and what follows from several. This
@@ -133,4 +134,45 @@ fn unlisted_lines(ours: Version) -> List<Text> {
 // So a new scene that depends on a slip needs a row.
 test "a line with none of the list's phrases is the same in every version" (seed: Int) {
   expect unlisted_lines(shuffled_version(seed)) == unlisted_lines(Version.book())
+}
+
+// These are whole lines, which have been read against each other. A new one has to agree with
+// them: he has wheels and a brake, and has already been to Mabel's garden and back.
+fn wagons_own_lines(ours: Version) -> List<Text> {
+  Plot { hero, prize, peak, fear, lullaby, .. } = Plot(ours)
+  facts = facts_of(ours)
+  var lines: List<Text> = [
+    "Mabel could tell, because he had left wheel ruts all across the lawn.",
+    "Then off she {hero.went}, following the wheel ruts.",
+    "He tried to breathe fire, but being a wagon, he could only squeak one wheel.",
+    "A big, round tear rolled down the wagon's mudguard.",
+  ]
+  if facts.has("pug") {
+    lines.push("It licked his mudguard, and wheezed at him encouragingly.")
+  }
+
+  if holds("ramp -refund", facts) {
+    lines += [
+      "Then Mabel had an idea. She laid her ramp on the doorstep, climbed aboard, "
+        + "and told him to take off his brake.",
+      "WHEEE! They rolled down the {peak} to her garden, faster than any {fear} could follow, "
+        + "and he gladly gave back the {prize}.",
+    ]
+  }
+
+  lines + ["{lullaby.took} the wagon was fast asleep with his brake on."]
+}
+
+test "what's told of a wagon, and not of a dragon, is just his own lines" (seed: Int) {
+  ours = shuffled_version(seed)
+    .after(:swap(:beast, "wagon"))
+    .after(:swap(:light, each(words.Light.all).name))
+  dragons_lines = plain_lines(ours.after(:swap(:beast, "dragon")))
+  lines = tell(ours)
+  var his_own = List<Text>()
+  for at, line in plain_lines(ours) {
+    if not dragons_lines.has(line) { his_own.push(lines[at]) }
+  }
+
+  expect his_own.join("\n") == wagons_own_lines(ours).join("\n")
 }
