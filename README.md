@@ -80,6 +80,8 @@ Only tested:
   including what kind of creature Mabel is. test/consequences.txt lists what each word and line
   brings with it, and several hundred versions are held to that. A detail that isn't on the list,
   in a line that has one that is, could still be wrong.
+- That no later scene denies what the wagon did. The lines that he gets, and a dragon doesn't, are
+  held word for word to a list. That those agree with the rest of the story was checked by reading.
 - Picking the words out of what you typed, and which words name each skipped or added line.
 - That the book's text is the one in test/book.txt, and that `ours` prints the whole agreed story.
 - The wording of Dad's answers and of the hints, the row of z's, and how lines are wrapped.

@@ -111,7 +111,7 @@ pub fn curing_his_fear(plot: Plot, edit lines: List<Text>) {
       "It's there to this day, so he had nothing left to be afraid of",
     )
     :downhill => (
-      "She laid her ramp on the doorstep, which he had never once been able to get over.",
+      "She laid her ramp on the doorstep, climbed aboard, and told him to take off his brake.",
       "WHEEE! They rolled down the {peak} to her garden, faster than any {fear} could follow",
     )
     :refund => (
