@@ -1,7 +1,8 @@
 // These tests run the real main on a simulated machine.
+import file_details
 import server/scenarios {
-  CommandResult, HostProcess, becomes_true, check_concurrent, read_file, run_command, start_command,
-  write_file,
+  CommandResult, HostProcess, becomes_true, check_concurrent, main_host, read_file, run_command,
+  start_command, write_file,
 }
 
 const book_bytes: [u8] = embed "../test/book.txt"
@@ -247,5 +248,39 @@ test "a damaged memory is reported and left alone" with scenarios {
     expect refused.exit_code == 1 and refused.stderr.contains("can't read memory.json")
     expect read_file(save_file) == damaged
     expect run_command("book").stdout == printed_book
+  })
+}
+
+type Obstacle = folder | denied | link_to_itself
+
+// Puts something at the memory's name that can't be opened.
+fn Obstacle.set_up(self) {
+  match self {
+    :folder => write_file("{save_file}/keep", "x")
+    :denied => {
+      save_two_nights(wagon_and_ramp)
+      write_only = 0o200
+      main_host().run_function(() => file_details.chmod(save_file, write_only))
+    }
+    :link_to_itself => main_host().run_function(() => {
+      io.make_folders("state/bedtime")
+      file_details.make_symlink("memory.json", save_file)
+    })
+  }
+}
+
+test "a memory that can't be opened is reported and left alone" with scenarios {
+  obstacle = each(Obstacle.all)
+  at_home(() => {
+    obstacle.set_up()
+    files = main_host().edit_disk(disk => disk.files)
+    for command in ["ours", wagon_night] {
+      refused = run_command(command, input: past_the_wagon)
+      expect refused.exit_code == 1 and refused.stdout == ""
+      expect refused.stderr.contains("memory.json")
+    }
+
+    expect run_command("book") == CommandResult { stdout: printed_book }
+    expect main_host().edit_disk(disk => disk.files) == files
   })
 }

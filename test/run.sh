@@ -18,3 +18,16 @@ if cmp -s ours book; then echo "no slip was kept"; exit 1; fi
 { yes 'no dragon' | head -c 1000000 | tr '\n' ' '; printf '\n\377\000\n'; } > shouting
 "$PROGRAM" --save dad < shouting > tonight
 "$PROGRAM" --save dad ours | cmp - ours
+
+# A memory that can't be opened stops both `ours` and the game, and leaves the book readable.
+mkdir -p stuck/memory.json
+echo x > stuck/memory.json/keep
+for command in ours play; do
+  status=0
+  yes '' | "$PROGRAM" --save stuck "$command" > tonight 2> complaint || status=$?
+  test "$status" = 1
+  test ! -s tonight
+  grep -q memory.json complaint
+done
+test "$(cat stuck/memory.json/keep)" = x
+"$PROGRAM" --save stuck book | cmp - book
