@@ -251,7 +251,7 @@ test "a damaged memory is reported and left alone" with scenarios {
   })
 }
 
-type Obstacle = folder | denied | link_to_itself
+type Obstacle = folder | denied | link_to_itself | broken_link
 
 // Puts something at the memory's name that can't be opened.
 fn Obstacle.set_up(self) {
@@ -262,11 +262,16 @@ fn Obstacle.set_up(self) {
       write_only = 0o200
       main_host().run_function(() => file_details.chmod(save_file, write_only))
     }
-    :link_to_itself => main_host().run_function(() => {
-      io.make_folders("state/bedtime")
-      file_details.make_symlink("memory.json", save_file)
-    })
+    :link_to_itself => link_memory_to("memory.json")
+    :broken_link => link_memory_to("moved.json")
   }
+}
+
+fn link_memory_to(target: Path) {
+  main_host().run_function(() => {
+    io.make_folders("state/bedtime")
+    file_details.make_symlink(target, save_file)
+  })
 }
 
 test "a memory that can't be opened is reported and left alone" with scenarios {
