@@ -18,6 +18,14 @@ pub fn reads_back(memory: Memory) -> Bool {
 pub data Unreadable { reason: json.Error }
 
 pub fn load(folder: Path) -> Memory {
+  // Dad remembers just what was read. He only starts afresh if there was nothing there to read.
+  claim if succeeds {
+    (last io.read returned bytes and identical(result, json.decode_saved<Memory>(bytes)))
+      or (io.exists returned false
+        and io.read failed io.Error { reason: :missing, .. }
+        and result == Memory {})
+  }
+
   saved = io.read("{folder}/memory.json") catch io.Error { reason: :missing, .. } {
     return Memory {}
   }
