@@ -48,4 +48,4 @@ None.
 - A night counts as soon as Dad begins, even if the game is stopped before any reply.
 - Only one game can use a save folder at a time. `ours` and `book` work meanwhile.
 - If the memory can't be read or saved, the program says so and exits with 1, and the file stays as
-  it was. `book` never reads it.
+  it was. `book` never reads it. A memory.json that's a broken link is unreadable, and not missing.

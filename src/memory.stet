@@ -26,8 +26,13 @@ pub fn load(folder: Path) -> Memory {
         and result == Memory {})
   }
 
-  saved = io.read("{folder}/memory.json") catch io.Error { reason: :missing, .. } {
-    return Memory {}
+  // A broken link is there, though it reads as missing. Looking before the read keeps a first save
+  // by another game from being taken for one.
+  file: Path = "{folder}/memory.json"
+  is_there = io.exists(file)
+  saved = io.read(file) catch problem {
+    if problem.reason is :missing and not is_there { return Memory {} }
+    fail problem
   }
 
   memory = json.decode_saved<Memory>(saved) catch reason { fail Unreadable { reason } }
