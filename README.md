@@ -72,6 +72,9 @@ Proved, for calls that return:
 - **Memory.** It decodes to what was encoded. A night starts from what was loaded from the save
   folder, and what's saved there is the agreed version, the count of nights and the endings heard.
   Nothing is printed during a night until those have been saved. The clock plays no part.
+- **An unreadable memory.** Loading gives what was read, decoded. It only gives a first night instead
+  if the system says that nothing is there. If loading fails, the program reports an error and exits
+  with 1. Until it has succeeded, neither playing nor `ours` prints any story, and nothing is saved.
 - **The book.** `book` always prints the same text, which is fixed when the program is built. As a
   command, it never loads Dad's memory.
 
@@ -87,7 +90,8 @@ Only tested:
 - The wording of Dad's answers and of the hints, the row of z's, and how lines are wrapped.
 - That Dad slips more as he tires, that his eye can stray back to the page, and that each ending can
   be reached.
-- Saving and loading the file, including after a kill, on a full disk and beside a second game.
+- Saving the file, and loading that same file, including after a kill, on a full disk and beside a
+  second game. That the error for an unreadable memory names memory.json.
 
 Checked as the program runs: that a version has only words that Dad knows, each time that one is
 loaded or changed.

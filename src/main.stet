@@ -43,6 +43,9 @@ fn play(folder: Path, seed: Int) {
     to == folder and last Bedroom.memory returned latest and identical(latest, remembered)
   }
 
+  // A memory that couldn't be loaded is never saved over.
+  claim before memory.save(to, _) { last memory.load(from) returned _ and from == to }
+
   // Dad only responds to a line that was typed, so the end of the input can't pass for Enter.
   claim before Bedroom.respond(_, typed) {
     last io.Reader.read_line returned some(line) and typed == line.utf8_lossy()
@@ -94,6 +97,9 @@ fn run(options: Options) {
   claim before io.write_stdout(text) { options.command is not :book or text == layout.book }
   claim if options.command is not :play { memory.save never called }
 
+  // Playing and `ours` print nothing until the memory has been loaded.
+  claim before io.write_stdout(_) { options.command is :book or last memory.load returned _ }
+
   match options.command {
     :play => play(options.folder(), options.seed else Random.below(Int.max_value()))
     :ours => io.write_stdout(layout.whole_story(memory.load(options.folder()).agreed))
@@ -102,6 +108,10 @@ fn run(options: Options) {
 }
 
 fn main() -> u8 {
+  // If the memory can't be loaded, the program says so and exits with 1.
+  claim if memory.load failed _ { result == 1 }
+  claim after memory.load failed _ { io.report called }
+
   options = cli.read<Options>("bedtime") catch e { return cli.report(e) }
   run(options) catch e {
     return match e {
