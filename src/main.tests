@@ -205,6 +205,10 @@ test "two games that start at once are two nights" with scenarios {
   )
 }
 
+test "'ours' works while the very first night is being saved" with scenarios {
+  at_home(() => check_concurrent(wagon_night, "ours"))
+}
+
 test "Dad doesn't read on from a slip that couldn't be saved" with scenarios {
   at_home(() => {
     game = start_command(wagon_night)
