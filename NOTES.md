@@ -1,7 +1,9 @@
 # Notes
 
 ## Open questions about the spec
-None.
+- Is the memory missing, or unreadable, if the save folder is itself a broken link? Today `ours`
+  finds no memory.json and prints the book, as for any missing folder. Playing can't make the
+  folder, so it exits with 1 and saves nothing.
 
 ## Rules that must always hold
 1. A slip that I let pass is in every later mention, and every scene that depends on it copes. No
