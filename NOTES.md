@@ -1,9 +1,7 @@
 # Notes
 
 ## Open questions about the spec
-- Is the memory missing, or unreadable, if the save folder is itself a broken link? Today `ours`
-  finds no memory.json and prints the book, as for any missing folder. Playing can't make the
-  folder, so it exits with 1 and saves nothing.
+None.
 
 ## Rules that must always hold
 1. A slip that I let pass is in every later mention, and every scene that depends on it copes. No
@@ -20,12 +18,16 @@
    tonight, unless that reading was taken back.
 9. Tomorrow is the next run of the program, whatever the clock says.
 10. On a skipped or added line, a reply that says "no", and asks for no wrong story word, always
-    takes the slip back.
+    takes the slip back, unless it's a whisper.
 11. A reading that was taken back doesn't count as read. Once I correct a skip, the line that Dad had
     jumped to is still to come, and he may slip on it like any other.
 12. No later scene denies what the wagon did earlier in the story.
 13. Dad never takes a memory that he can't read for a first night, and never saves over it. Only a
     missing file means a first night.
+14. Whispering never changes our story, the line that I've just heard or Dad's sleepiness. Only
+    letting the slip pass changes the story.
+15. Dad makes a whispered slip at his first chance under the rules for whispers, and never forgets it
+    until it's kept, corrected or replaced.
 
 ## Other rules
 - Dad makes at most one slip in a line, and rereads a corrected line without another.
@@ -51,3 +53,18 @@
 - Only one game can use a save folder at a time. `ours` and `book` work meanwhile.
 - If the memory can't be read or saved, the program says so and exits with 1, and the file stays as
   it was. `book` never reads it. A memory.json that's a broken link is unreadable, and not missing.
+- A save folder that's itself a broken link counts as missing, so `ours` prints the book. Playing
+  can't make the folder, so it exits with 1 and saves nothing.
+- A whisper gets one aside, for the first of these that fits: nothing follows "whisper", it isn't one
+  slip, it's already agreed, it's how the book has it, it's already waiting, three have been accepted
+  tonight, or else it's accepted. One that replaces another counts towards the three.
+- In a whisper, capitals, marks, "a", "an" and "the" are ignored, even before "whisper". A number
+  isn't a mark. "sock" means "socks", but a line's name has to be exact.
+- An accepted whisper "may have to wait" if it's from another workday, or if it first matters on no
+  later line of the agreed version. While a skipped or added line is waiting, the present line is
+  the one that `think` gives.
+- A whispered word can replace any agreed one, though left to himself Dad never turns a laptop into
+  a lamb.
+- If Dad skips to the line where a whisper first matters, and the skip is kept, he has read that line,
+  so the whisper waits for another night.
+- With the same seed, whispering makes no difference to a night until Dad makes a whispered slip.
