@@ -5,7 +5,7 @@ import ./words { Role, Word, vocabulary }
 
 // "t" is what's left of the end of "isn't" or "didn't".
 const negations: List<Text> = ["not", "t", "isnt", "wasnt", "didnt", "doesnt", "never"]
-const articles: List<Text> = ["a", "an", "the"]
+pub const articles: List<Text> = ["a", "an", "the"]
 const refusals: List<Text> = ["no", "nope", "wrong"]
 const protests: List<Text> = negations + refusals + ["n", "wait", "hey", "who", "what"]
 const omissions: List<Text> = ["skip", "skipped", "miss", "missed", "missing", "forgot", "left"]
@@ -42,7 +42,7 @@ pub fn as_phrase(typed: Str) -> Text {
 // `asked_for` has the story's words that were said, apart from those after a "not".
 pub data Objection { typed: Text, said: List<Text>, asked_for: List<Word> }
 
-fn story_word(text: Str) -> Word? {
+pub fn story_word(text: Str) -> Word? {
   vocabulary.first_where(word => word.text.trim_suffix("s") == text.trim_suffix("s"))
 }
 
