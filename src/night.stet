@@ -3,7 +3,7 @@ import random { Rng }
 import ./objection { Objection, Verdict }
 import ./slips { Sleepiness, Slip, asleep, first_shows_at }
 import ./story/story { tell }
-import ./version { Version }
+import ./version { Change, Version }
 import ./words { Workday }
 
 // The first two add up to just under `asleep`, so that Dad can only just get through a faultless
@@ -14,10 +14,14 @@ const lull_per_kept_slip = 15
 const waking_per_correction = 40
 pub const too_sleepy_to_leave = 800
 
+const whispers_per_night = 3
+
 pub type Outcome =
   | dozed_off  // He fell asleep before the end.
   | stayed     // He got to the end, and fell asleep there.
   | left       // He got to the end, awake enough to go back to work.
+
+pub type WhisperVerdict = already_agreed | as_printed | already_waiting | too_many | accepted
 
 pub type Night {
   pub readonly agreed: Version,
@@ -27,6 +31,8 @@ pub type Night {
   pub readonly sleepiness: Sleepiness = sleepiness_at_start,
   pub readonly outcome: Outcome? = none,
   pub readonly has_kept_a_slip: ProofOnly<Bool> = proof_only(false),
+  pub readonly whispers: List<Change> = [],  // Those that are waiting, oldest first.
+  pub readonly whispered_tonight: Size = 0,
   rng: Rng,
 }
   claim @at < tell(@agreed).size
@@ -140,4 +146,30 @@ pub fn Night.correct(edit self, objection: Objection) -> Verdict {
   }
 
   verdict
+}
+
+// The child asks for a slip. If it's accepted, it waits until Dad comes to its line.
+pub fn Night.whisper(edit self, change: Change) -> WhisperVerdict {
+  if @agreed.has(change) { return :already_agreed }
+  if Version.book().has(change) { return :as_printed }
+  if @whispers.has(change) { return :already_waiting }
+  if @whispered_tonight >= whispers_per_night { return :too_many }
+
+  @whispers.retain(waiting => not waiting.is_rival_of(change))
+  @whispers.push(change)
+  @whispered_tonight += 1
+  :accepted
+}
+
+// Whether Dad has still to come to a line where he can make this slip tonight, as things stand.
+pub fn Night.is_still_to_come(self, change: Change) -> Bool {
+  if slips.cause_of(change, @today) is none { return false }
+
+  lines = tell(@agreed)
+  changed = tell(@agreed.after(change))
+  for later in @at + 1..lines.size {
+    if first_shows_at(lines, changed, later) { return true }
+  }
+
+  false
 }

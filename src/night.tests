@@ -1,4 +1,4 @@
-import ./helpers { any_version }
+import ./helpers { any_version, version_with }
 import ./story/plot { Ending, Plot }
 
 // Plays to the end as a child who corrects this share of the slips. Returns the lines that stood.
@@ -83,4 +83,45 @@ test "every ending turns up, over enough nights" {
   }
 
   expect heard.size == Ending.all.size
+}
+
+const lamb: Change = :swap(:light, "lamb")
+const stamp: Change = :swap(:light, "stamp")
+const pug: Change = :swap(:gift, "pug")
+
+test "a whispered word replaces its rival and is the newest, but leaves a line's whisper alone" {
+  var night = Night(Version.book(), :accounts, random.new(1))
+  expect night.whisper(lamb) == :accepted
+  expect night.whisper(:leave_out(:lighting)) == :accepted
+  expect night.whispers == [lamb, :leave_out(:lighting)]
+  expect night.whisper(stamp) == :accepted
+  expect night.whispers == [:leave_out(:lighting), stamp]
+  expect night.whisper(pug) == :too_many
+}
+
+test "a whisper is refused for the first reason that fits, and then doesn't count" {
+  var night = Night(version_with([lamb, :put_in(:gary)]), :accounts, random.new(1))
+  wanted: List<Change> = [pug, :leave_out(:mat), :put_in(:bus)]
+  for change in wanted {
+    expect night.whisper(change) == :accepted
+    expect night.whisper(lamb) == :already_agreed
+    expect night.whisper(:put_in(:scarf)) == :already_agreed
+    expect night.whisper(:swap(:light, "lamp")) == :as_printed
+    expect night.whisper(:leave_out(:gary)) == :as_printed
+    expect night.whisper(pug) == :already_waiting
+  }
+
+  expect night.whisper(:swap(:gift, "mug")) == :too_many
+  expect night.whispers == wanted
+}
+
+test "a slip is still to come unless its line has been read or left out, or it's another day's" {
+  night = Night(version_with([:leave_out(:lighting)]), :accounts, random.new(1))
+  expect night.is_still_to_come(:swap(:home, "flute"))
+  expect night.is_still_to_come(:swap(:fear, "audit"))
+  expect night.is_still_to_come(:put_in(:linda))
+  expect not night.is_still_to_come(:swap(:hero, "moose"))
+  expect not night.is_still_to_come(lamb)
+  expect not night.is_still_to_come(:swap(:bed, "depot"))
+  expect not night.is_still_to_come(:put_in(:gary))
 }

@@ -43,16 +43,20 @@ fn cause_of_saying(origin: Origin, today: Workday) -> Cause? {
   }
 }
 
-// Returns none if nothing would put this change into Dad's head tonight.
-fn cause_of(change: Change, agreed: Version, today: Workday) -> Cause? {
+// Returns none if the change belongs to another workday.
+pub fn cause_of(change: Change, today: Workday) -> Cause? {
   match change {
-    :swap(role, word) => match (origin_of(agreed.word(role)), origin_of(word)) {
-      (:work(_), :sound) => none  // A wagon sounds like a dragon, but not like a manager.
-      (_, origin) => cause_of_saying(origin, today)
-    }
+    :swap(_, word) => cause_of_saying(origin_of(word), today)
     :put_in(passage) => cause_of_saying(passage.origin, today)
     :leave_out(passage) => if passage.origin is :book { :skip } else { :page }
   }
+}
+
+// A wagon sounds like a dragon, but not like a manager, so Dad wouldn't think of it himself.
+fn is_far_fetched(slip: Slip, agreed: Version) -> Bool {
+  slip.cause is :sound
+    and slip.change is :swap(role, _)
+    and origin_of(agreed.word(role)) is :work(_)
 }
 
 // Whether the change brings in a word or a visitor from a kind of workday that isn't today's.
@@ -74,8 +78,10 @@ fn possible(agreed: Version, at: Size, today: Workday) -> List<Slip> {
   lines = tell(agreed)
   var slips = List<Slip>()
   for change in all_changes {
-    cause = cause_of(change, agreed, today) else continue
-    if first_shows_at(lines, tell(agreed.after(change)), at) { slips.push(Slip { change, cause }) }
+    cause = cause_of(change, today) else continue
+    slip = Slip { change, cause }
+    if is_far_fetched(slip, agreed) { continue }
+    if first_shows_at(lines, tell(agreed.after(change)), at) { slips.push(slip) }
   }
 
   slips

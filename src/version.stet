@@ -18,6 +18,11 @@ pub table Passage | origin: Origin    | about: Str {
 
 pub type Change = swap(Role, Text) | leave_out(Passage) | put_in(Passage)
 
+// Whether both are words for the same thing, as "stamp" and "lamb" are.
+pub fn Change.is_rival_of(self, other: Change) -> Bool {
+  (self, other) is (:swap(role, _), :swap(other_role, _)) and role == other_role
+}
+
 pub type Version { swapped: Map<Role, Text>, told: Map<Passage, Bool> }
   where swapped.all((role, word) => role_of(word) == role), "has a word that Dad doesn't know"
 
@@ -65,7 +70,7 @@ pub const all_changes: List<Change> = words.vocabulary.map(
   word => Change.swap(word.role, word.text)
 ) + Passage.all.flat_map(passage => [Change.leave_out(passage), Change.put_in(passage)])
 
-fn Version.has(self, change: Change) -> Bool {
+pub fn Version.has(self, change: Change) -> Bool {
   match change {
     :swap(role, word) => @word(role) == word
     :leave_out(passage) => not @tells(passage)
