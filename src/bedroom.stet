@@ -6,6 +6,7 @@ import ./night { Night, Outcome }
 import ./objection { Objection, as_phrase }
 import ./patter { Droop }
 import ./story/plot { Ending, Plot }
+import ./whisper { Whisper, spelling }
 import ./words { Word, Workday, vocabulary }
 
 const help = """
@@ -14,6 +15,7 @@ const help = """
     Enter        let it pass. If he slipped, that's how it goes from now on
     dragon!      give him the right word, which wakes him a little
     no!          object to a line that he has skipped, or made up
+    whisper pug  put a slip into his head for later, three times a night
     think        remember how this line is supposed to go
     hints        have his slips pointed out, or stop having them pointed out
     ours, book   read the version agreed so far, or the original
@@ -23,7 +25,7 @@ const help = """
 
   """
 
-type Request = listen | think | hints | ours | book | help | quit | object
+type Request = listen | think | hints | ours | book | help | quit | whisper(Whisper) | object
 
 table request(typed: Str) -> Request {
   "" or "y" or "yes" or "ok" or "okay" or "go on" or "keep" or "keep it" => :listen
@@ -62,7 +64,9 @@ fn understand(typed: Str) -> Request {
   bare = lower.replace("…", "...").trim_chars(ascii_set(".!"))
 
   // A lone "!" mustn't be taken for silence, which would keep the slip.
-  request(if bare.is_empty() { lower } else { bare })
+  requested = request(if bare.is_empty() { lower } else { bare })
+  if requested is :object and Whisper.parse(typed) is some(whispered) { return :whisper(whispered) }
+  requested
 }
 
 // Whether typing this is a correction that asks for just these story words.
@@ -167,8 +171,15 @@ pub fn Bedroom.respond(edit self, typed: Str) -> Text {
     }
   }
 
+  // A whisper leaves the story, the line that she has just heard and Dad's sleepiness alone.
+  claim if understand(typed) is :whisper(_) {
+    @night.differs_only_in_whispers_from(old @night) and not @is_over()
+  }
+
   // No other request keeps a slip, takes one back or makes Dad sleepier.
-  claim if understand(typed) is not :listen | :object { identical(@night, old @night) }
+  claim if understand(typed) is not :listen | :object | :whisper(_) {
+    identical(@night, old @night)
+  }
 
   // Dad reads the next line out with its slip, so she hears whatever she may go on to keep.
   claim if understand(typed) is :listen and not @is_over() { result.ends_with(@reading()) }
@@ -180,6 +191,7 @@ pub fn Bedroom.respond(edit self, typed: Str) -> Text {
   match understand(typed) {
     :listen => @listen()
     :object => @object(Objection(typed))
+    :whisper(whispered) => aside(@whisper(whispered))
     :think => aside("It goes: {@night.agreed_line()}")
     :hints => {
       @shows_hints = not @shows_hints
@@ -262,6 +274,25 @@ fn Bedroom.object(edit self, objection: Objection) -> Text {
     :unclear => @dad("'Mm? How does it go, then?'") + aside("Tell him, or think, or let it pass.")
     :no_slip => @dad("'That IS how it goes. I could read it in my sleep.'")
     :chatter => @dad("'Mm-hm.'") + aside("Press Enter to listen, or type help.")
+  }
+}
+
+fn Bedroom.whisper(edit self, whispered: Whisper) -> Text {
+  match whispered {
+    :nothing if @night.whispers.is_empty() => "There's nothing in Dad's ear."
+    :nothing => "In Dad's ear: {@night.whispers.map(spelling).join(", ")}."
+    :unclear => "Dad doesn't catch that. Try 'whisper pug' or 'whisper no scarf'."
+    :asks_for(change) => match @night.whisper(change) {
+      :already_agreed => "That's how it goes already."
+      :as_printed => "You can't whisper the book back."
+      :already_waiting => "That's in his ear already."
+      :too_many => "That's enough whispering for one night."
+      :accepted => {
+        text = "You whisper '{spelling(change)}' in Dad's ear."
+        if @night.is_still_to_come(change) { return text }
+        "{text} It may have to wait for another night."
+      }
+    }
   }
 }
 

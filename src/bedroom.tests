@@ -326,3 +326,60 @@ test "whatever is typed, the reply is whole lines that fit a terminal" (
     expect reply.ends_with("\n") and reply.lines().all(line => line.size < 80)
   }
 }
+
+test "each whisper is answered with one aside" {
+  var room =
+    Bedroom(Memory { nights: 1, agreed: version_with([:swap(:beast, "wagon")]) }, random.new(1))
+  not_caught = "Dad doesn't catch that. Try 'whisper pug' or 'whisper no scarf'."
+  exchanges: List<(Text, Text)> = [
+    ("whisper", "There's nothing in Dad's ear."),
+    ("whisper dragon", "You can't whisper the book back."),
+    ("whisper wagon", "That's how it goes already."),
+    ("whisper scarf", "That's how it goes already."),
+    ("whisper aardvark", not_caught),
+    ("whisper no lamp", not_caught),
+    ("whisper lamb pug", not_caught),
+    (
+      "Whisper: a MOOSE!",
+      "You whisper 'moose' in Dad's ear. It may have to wait for another night.",
+    ),
+    ("whisper audit", "You whisper 'audit' in Dad's ear. It may have to wait for another night."),
+    ("whisper sock", "You whisper 'socks' in Dad's ear."),
+    ("whisper pug", "That's enough whispering for one night."),
+    ("whisper moose", "That's in his ear already."),
+    ("whisper", "In Dad's ear: moose, audit, socks."),
+  ]
+  for (typed, answer) in exchanges { expect room.respond(typed) == "    ({answer})\n" }
+}
+
+test "a long answer to a whisper is wrapped like any other aside" {
+  var room = Bedroom(Memory {}, random.new(1))
+  expect room.respond("whisper escalator")
+    == "    (You whisper 'escalator' in Dad's ear. It may have to wait for another\n    night.)\n"
+}
+
+test "on any line, a whisper neither corrects it nor lets it pass" (seed: Int, noise: Text) {
+  for before in moments_of_a_night(seed) {
+    correction = if before.night.slip?.change is some(:swap(role, _)) {
+      before.night.agreed.word(role)
+    } else {
+      "no"
+    }
+
+    var room = copy before
+    rests: List<Text> = ["", correction, "yes", "quit", "pug", "no scarf", noise]
+    for rest in rests {
+      expect room.respond("whisper {rest}").starts_with("    (")
+      expect room.night.agreed == before.night.agreed and room.reading() == before.reading()
+      expect room.night.sleepiness == before.night.sleepiness and not room.is_over()
+    }
+  }
+}
+
+test "the help has whispering after 'no!'" {
+  var room = Bedroom(Memory {}, random.new(1))
+  expect each(room.opening(), room.respond("help")).contains(
+    "  no!          object to a line that he has skipped, or made up\n"
+      + "  whisper pug  put a slip into his head for later, three times a night\n  think "
+  )
+}

@@ -148,8 +148,20 @@ pub fn Night.correct(edit self, objection: Objection) -> Verdict {
   verdict
 }
 
+pub spec fn Night.differs_only_in_whispers_from(self, earlier: Night) -> Bool {
+  identical(@agreed, earlier.agreed)
+    and @at == earlier.at
+    and @slip == earlier.slip
+    and @sleepiness == earlier.sleepiness
+    and @outcome == earlier.outcome
+    and @has_kept_a_slip == earlier.has_kept_a_slip
+    and identical(@rng, earlier.rng)
+}
+
 // The child asks for a slip. If it's accepted, it waits until Dad comes to its line.
 pub fn Night.whisper(edit self, change: Change) -> WhisperVerdict {
+  claim @differs_only_in_whispers_from(old self)
+
   if @agreed.has(change) { return :already_agreed }
   if Version.book().has(change) { return :as_printed }
   if @whispers.has(change) { return :already_waiting }
