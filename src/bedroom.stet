@@ -101,11 +101,14 @@ pub fn Bedroom.new(take before: Memory, take rng: Rng) -> Bedroom {
   claim identical(result.night.agreed, old before.agreed)
   claim result.night.at == 0 and not result.night.has_kept_a_slip and not result.is_over()
 
+  // Earlier nights' whispers are still waiting, and don't count towards tonight's three.
+  claim result.night.whispers == old before.whispers and result.night.whispered_tonight == 0
+
   // His workdays come in turn.
   claim Int(result.night.today) == old before.nights % 4
 
   today = Workday.all[before.nights % Workday.all.size]
-  night = Night(before.agreed, today, rng)
+  night = Night(before.agreed, today, rng, before.whispers)
   Bedroom { shows_hints: before.endings.is_empty(), before, night }
 }
 
@@ -115,6 +118,7 @@ pub fn Bedroom.is_over(self) -> Bool { @has_quit or @night.outcome is not none }
 pub fn Bedroom.memory(self) -> Memory {
   claim identical(result.agreed, @night.agreed)
   claim result.nights == @before.nights + 1
+  claim result.whispers == @night.whispers
 
   // No ending is forgotten, and tonight's only counts if he got to it.
   claim every ending: Ending {
@@ -125,7 +129,7 @@ pub fn Bedroom.memory(self) -> Memory {
 
   var endings = @before.endings
   if @night.outcome is some(:stayed | :left) { endings.add(Plot(@night.agreed).ending()) }
-  Memory { nights: @before.nights + 1, agreed: @night.agreed, endings }
+  Memory { nights: @before.nights + 1, agreed: @night.agreed, endings, whispers: @night.whispers }
 }
 
 pub fn Bedroom.opening(self) -> Text {

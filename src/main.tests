@@ -141,9 +141,11 @@ test "a memory that an earlier build saved still opens" with scenarios {
     expect ours.starts_with("Mabel and the Flagon")
     expect ours.contains("Gary from Sales") and not ours.contains("scarf")
 
-    tonight = run_command("").stdout
+    tonight = run_command("", input: "whisper\n").stdout
     expect tonight.contains("night 7") and tonight.contains("meetings since nine")
-    expect read_file(save_file) == `{"nights":7,"agreed":` + agreed + `,"endings":["lodger"]}`
+    expect tonight.contains("(There's nothing in Dad's ear.)")
+    expect read_file(save_file)
+      == `{"nights":7,"agreed":` + agreed + `,"endings":["lodger"],"whispers":[]}`
   })
 }
 
@@ -223,6 +225,34 @@ test "Dad doesn't read on from a slip that couldn't be saved" with scenarios {
   })
 }
 
+test "whispers survive the game being killed, in order, and tomorrow allows three more"
+    with scenarios {
+  at_home(() => {
+    game = start_command(wagon_night)
+    game.type_text("whisper pug\nwhisper no scarf\nwhisper gary\n")
+    expect becomes_true(1m, () => game.stdout().contains("You whisper 'gary'"))
+    game.signal(:kill)
+    _ = game.wait_for_exit(1m)
+    expect (read_file(save_file) else "").ends_with(
+      `"whispers":[{"swap":["gift","pug"]},{"leave_out":"scarf"},{"put_in":"gary"}]}`
+    )
+
+    tomorrow = run_command("", input: "whisper lamb\nwhisper slug\nwhisper bus\nwhisper\n")
+    expect tomorrow.stdout.contains("(In Dad's ear: no scarf, gary, lamb, slug, bus.)")
+  })
+}
+
+test "a whisper that couldn't be saved isn't answered" with scenarios {
+  at_home(() => {
+    game = start_command(wagon_night)
+    expect becomes_true(1m, () => game.stdout().contains("Once upon a time"))
+    scenarios.set_disk_fault(:full)
+    game.type_text("whisper lamb\n")
+    expect game.wait_for_exit(1m) == 1
+    expect not game.stdout().contains("lamb")
+  })
+}
+
 test "whatever count is saved, the next night is played or the file is left alone" (drawn: Int)
     with scenarios {
   nights = each(drawn, Size.largest() - 1, Size.largest(), Size.largest() + 1)
@@ -245,6 +275,9 @@ test "a damaged memory is reported and left alone" with scenarios {
     `{"nights":-1}`,
     `{"nights":72057594037927936}`,
     `{"agreed":{"swapped":[["beast","towel"]],"told":[]}}`,
+    `{"whispers":[{"swap":["beast","towel"]}]}`,
+    `{"whispers":[{"swap":["beast","dragon"]}]}`,
+    `{"whispers":[{"leave_out":"linda"}]}`,
   )
   at_home(() => {
     write_file(save_file, damaged)
@@ -290,6 +323,20 @@ test "a memory that can't be opened is reported and left alone" with scenarios {
     }
 
     expect run_command("book") == CommandResult { stdout: printed_book }
+    expect main_host().edit_disk(disk => disk.files) == files
+  })
+}
+
+test "a save folder that's a broken link counts as missing" with scenarios {
+  at_home(() => {
+    main_host().run_function(() => {
+      io.make_folders("state")
+      file_details.make_symlink("moved", "state/bedtime")
+    })
+
+    files = main_host().edit_disk(disk => disk.files)
+    expect run_command("ours") == CommandResult { stdout: printed_book }
+    expect run_command(wagon_night, input: past_the_wagon).exit_code == 1
     expect main_host().edit_disk(disk => disk.files) == files
   })
 }

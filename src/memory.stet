@@ -2,9 +2,18 @@
 import io
 import json { Json }
 import ./story/plot { Ending }
-import ./version { Version }
+import ./version { Change, Version, all_changes }
 
-pub data Memory { nights: Size = 0, agreed: Version = Version.book(), endings: Set<Ending> = Set() }
+pub type Whispers = List<Change>
+  where it.all(change => all_changes.has(change) and not Version.book().has(change)),
+    "has something that can't be whispered"
+
+pub data Memory {
+  nights: Size = 0,
+  agreed: Version = Version.book(),
+  endings: Set<Ending> = Set(),
+  whispers: Whispers = [],  // Those that are waiting, oldest first.
+}
 
 pub Memory is Json { is_saved = true }
 

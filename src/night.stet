@@ -49,13 +49,18 @@ pub type Night {
   }
 
 // Dad opens the book, and reads the first line.
-pub fn Night.new(take agreed: Version, today: Workday, take rng: Rng) -> Night {
+pub fn Night.new(
+  take agreed: Version,
+  today: Workday,
+  take rng: Rng,
+  take whispers: List<Change> = [],
+) -> Night {
   claim identical(result.agreed, old agreed)
   claim result.today == today
   claim result.at == 0 and result.outcome is none and not result.has_kept_a_slip
 
   slip = slips.choose(agreed, 0, today, sleepiness_at_start, edit rng)
-  Night { agreed, today, slip, rng }
+  Night { agreed, today, slip, whispers, rng }
 }
 
 pub fn Night.agreed_line(self) -> Text { tell(@agreed)[@at] }
