@@ -1,6 +1,7 @@
 import ./helpers { any_version, version_with }
 import ./slips { Slip }
 import ./story/story
+import ./version { all_changes }
 
 // Returns a first night on which Dad has just said "wagon", and nothing else has been kept.
 fn at_the_wagon() -> Bedroom {
@@ -382,4 +383,32 @@ test "the help has whispering after 'no!'" {
     "  no!          object to a line that he has skipped, or made up\n"
       + "  whisper pug  put a slip into his head for later, three times a night\n  think "
   )
+}
+
+test "a whisper stops waiting once that slip is kept or corrected, even if Dad thought of it first" {
+  var room = at_the_wagon()
+  expect room.respond("whisper wagon").contains("It may have to wait")
+  reply = each("", "dragon!", "no!", "quit")
+  _ = room.respond(reply)
+  expect room.memory().whispers.is_empty() == (reply is "" | "dragon!")
+}
+
+test "a word that replaces the one that Dad has just said waits for another night" {
+  var room = Bedroom(Memory { whispers: [:swap(:hero, "moose")] }, random.new(1))
+  _ = room.respond("whisper grouse")
+  _ = room.respond("")
+  expect room.memory().agreed.word(:hero) == "moose"
+  expect Bedroom(room.memory(), random.new(1)).opening().contains("brave grouse")
+}
+
+test "until Dad makes a whispered slip, the night goes as it would have" (seed: Int) {
+  var rng = random.new(seed)
+  before = Memory { nights: seed.floor_mod(4), agreed: any_version(seed) }
+  var quiet = Bedroom(before, random.new(seed)), room = Bedroom(before, random.new(seed))
+  while not room.is_over() {
+    _ = room.respond("whisper {spelling(all_changes[rng.below(all_changes.size)])}")
+    printed = room.respond("")
+    if room.night.slip is some(slip) and room.night.whispers.has(slip.change) { break }
+    expect printed == quiet.respond("")
+  }
 }

@@ -59,7 +59,8 @@ pub fn Night.new(
   claim result.today == today
   claim result.at == 0 and result.outcome is none and not result.has_kept_a_slip
 
-  slip = slips.choose(agreed, 0, today, sleepiness_at_start, edit rng)
+  slip = slips.whispered(whispers, agreed, 0, today)
+    else slips.choose(agreed, 0, today, sleepiness_at_start, edit rng)
   Night { agreed, today, slip, whispers, rng }
 }
 
@@ -107,6 +108,7 @@ pub fn Night.let_pass(edit self) {
   var lull = 0
   if @slip.take() is some(slip) {
     @agreed = @agreed.after(slip.change)
+    @whispers.retain(waiting => waiting != slip.change)
     @has_kept_a_slip = proof_only(true)
     lull = lull_per_kept_slip
   }
@@ -122,7 +124,8 @@ pub fn Night.let_pass(edit self) {
   if @sleepiness == asleep {
     @outcome = :dozed_off
   } else {
-    @slip = slips.choose(@agreed, @at, @today, @sleepiness, edit @rng)
+    @slip = slips.whispered(@whispers, @agreed, @at, @today)
+      else slips.choose(@agreed, @at, @today, @sleepiness, edit @rng)
   }
 }
 
@@ -146,7 +149,8 @@ pub fn Night.correct(edit self, objection: Objection) -> Verdict {
 
   verdict = objection.judge(@agreed, @slip?.change, @agreed_line())
   if verdict is :right {
-    @slip = none
+    corrected = @slip.take()?.change
+    @whispers.retain(waiting => waiting != corrected)
     @sleepiness = max(@sleepiness - waking_per_correction, 0)
   }
 

@@ -125,3 +125,63 @@ test "a slip is still to come unless its line has been read or left out, or it's
   expect not night.is_still_to_come(:swap(:bed, "depot"))
   expect not night.is_still_to_come(:put_in(:gary))
 }
+
+fn night_with(agreed: Version, whispers: List<Change>) -> Night {
+  Night(agreed, :accounts, random.new(1), whispers)
+}
+
+// Corrects every slip until Dad has just read this line.
+fn Night.read_up_to(edit self, line: Int) {
+  while @at < line {
+    _ = @correct(Objection(@agreed_line()))
+    @let_pass()
+  }
+}
+
+const scarf_line = 8
+const light_line = 9
+
+test "the oldest whisper that fits a line is made, and the other waits, even in the rereading" {
+  no_light = Change.leave_out(:lighting)
+  (oldest, other) = each((lamb, no_light), (no_light, lamb))
+  var night = night_with(Version.book(), [pug, oldest, other])
+  night.read_up_to(light_line)
+  expect night.slip?.change == oldest and night.whispers == [pug, oldest, other]
+
+  expect night.correct(Objection("ramp")) == :misremembered(:light)
+  expect night.whispers == [pug, oldest, other]
+  expect night.correct(Objection("lamp")) == :right
+  expect night.slip is none and night.whispers == [pug, other]
+}
+
+test "a whispered word waits if Dad skips to its line, unless the skip is corrected" {
+  is_corrected = each(true, false)
+  var night = night_with(Version.book(), [lamb, :leave_out(:scarf)])
+  night.read_up_to(scarf_line)
+  expect night.spoken_line() == "She took her little lamp, to light the way."
+
+  if is_corrected { expect night.correct(Objection("no")) == :right }
+  night.let_pass()
+  expect (night.slip?.change == lamb) == is_corrected
+  expect night.whispers == [lamb]
+}
+
+test "a whispered word waits while its line is left out" {
+  var night = night_with(version_with([:leave_out(:lighting)]), [lamb])
+  _ = night.play(100)
+  expect night.whispers == [lamb]
+}
+
+test "every whisper comes up in one night, unless it's from another workday" {
+  today = each(Workday.all)
+  for change in version.all_changes.filter(change => not Version.book().has(change)) {
+    origin = match change {
+      :swap(_, text) => words.vocabulary.first_where(word => word.text == text)?.origin
+      :put_in(passage) | :leave_out(passage) => some(passage.origin)
+    }
+
+    var night = Night(Version.book(), today, random.new(1), [change])
+    _ = night.play(100)
+    expect night.whispers.has(change) == (origin is some(:work(day)) and day != today)
+  }
+}

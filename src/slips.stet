@@ -87,7 +87,19 @@ fn possible(agreed: Version, at: Size, today: Workday) -> List<Slip> {
   slips
 }
 
-// Returns the slip that Dad makes on line `at`, or none if he gets it right.
+// Returns the slip for the oldest whisper that fits line `at`.
+pub fn whispered(whispers: [Change], agreed: Version, at: Size, today: Workday) -> Slip? {
+  for change in whispers {
+    cause = cause_of(change, today) else continue
+    if first_shows_at(tell(agreed), tell(agreed.after(change)), at) {
+      return Slip { change, cause }
+    }
+  }
+
+  none
+}
+
+// Returns the slip that Dad makes by himself on line `at`, or none if he gets it right.
 pub fn choose(
   agreed: Version,
   at: Size,
