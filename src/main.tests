@@ -340,3 +340,162 @@ test "a save folder that's a broken link counts as missing" with scenarios {
     expect main_host().edit_disk(disk => disk.files) == files
   })
 }
+
+// Plays a night and quits. Returns what was printed from the story's first line until then.
+fn story_heard(seed: Int, typed: Str) -> Text {
+  run = run_command("--seed {seed}", input: "{typed}quit\n")
+  expect run.exit_code == 0
+  story = run.stdout.cut_text("Budge up.'\n\n").1 else panic("Dad never began")
+  story.cut_text("\nYour eyes close first.").0
+}
+
+const home_to_lawn = """
+  Dad z.........  She lived at the bottom of the garden, in an old boot.
+  Dad z.........  It kept out the rain, and on cold nights she did up the laces.
+  Dad zz........  Every evening she looked up and said goodnight to the moon.
+  Dad zz........  But one evening the moon was gone, and the moths didn't know
+                  where to go.
+  Dad zz........  It had been stolen by a great green dragon.
+  Dad zz........  Mabel could tell, because he had left scorch marks all across
+                  the lawn.
+  """
+
+test "a whisper comes up tonight if its line is still to come, and otherwise tomorrow"
+    with scenarios {
+  at_home(() => {
+    expect story_heard(1, "whisper wagon\n\n\n\n\n\n\nwhisper\n") == """
+      Dad z.........  Once upon a time there was a small, brave mouse called Mabel.
+          (You whisper 'wagon' in Dad's ear.)
+      Dad z.........  She lived at the bottom of the garden, in an old boot.
+      Dad z.........  It kept out the rain, and on cold nights she did up the laces.
+      Dad zz........  Every evening she looked up and said goodnight to the moon.
+      Dad zz........  But one evening the moon was gone, and the moths didn't know
+                      where to go.
+      Dad zz........  It had been stolen by a great green wagon.
+          (He said 'wagon'. It's supposed to be 'dragon'.)
+      Dad zz........  Mabel could tell, because he had left wheel ruts all across the
+                      lawn.
+          (There's nothing in Dad's ear.)
+      """
+
+    _ = story_heard(1, "Whisper: a MOOSE!\nwhisper audit\nwhisper sock\nwhisper pug\n")
+    expect story_heard(1, "whisper\nwhisper mouse\nmouse!\nwhisper pug\nwhisper\n") == """
+      Dad z.........  Once upon a time there was a small, brave moose called Mabel.
+          (He said 'moose'. It's supposed to be 'mouse'.)
+          (In Dad's ear: moose, audit, socks.)
+          (That's how it goes already.)
+      Dad z.........  'Mm? Yes, mouse. That's what I said.'
+      Dad z.........  Once upon a time there was a small, brave mouse called Mabel.
+          (You whisper 'pug' in Dad's ear.)
+          (In Dad's ear: audit, socks, pug.)
+      """
+  })
+}
+
+test "a whispered skip is corrected, and the word that replaced another is kept" with scenarios {
+  at_home(() => {
+    write_file(save_file, `{"nights":1,"agreed":{"swapped":[],"told":[]},"endings":[]}`)
+    expect story_heard(
+      17,
+      "whisper lamb\nwhisper no scarf\nwhisper stamp\nwhisper\n\n\n\n\n\n\n\n\nno!\n\n\nwhisper\n",
+    ) == """
+      Dad z.........  Once upon a time there was a small, brave mouse called Mabel.
+          (You whisper 'lamb' in Dad's ear.)
+          (You whisper 'no scarf' in Dad's ear.)
+          (You whisper 'stamp' in Dad's ear.)
+          (In Dad's ear: no scarf, stamp.)
+      {home_to_lawn}
+      Dad zz........  She packed a cake, in case she got hungry.
+      Dad zz........  She took her little lamp, to light the way.
+          (He has skipped the bit about Granny's scarf.)
+      Dad zz........  'Oh, the bit about Granny's scarf. I was saving it for later.'
+      Dad zz........  She put on the red scarf that Granny had knitted.
+      Dad zz........  She took her little stamp, to light the way.
+          (He said 'stamp'. It's supposed to be 'lamp'.)
+      Dad zz........  Then off she scampered, following the scorch marks.
+          (There's nothing in Dad's ear.)
+      """
+  })
+}
+
+test "a whispered slip that's neither kept nor corrected is made again tomorrow" with scenarios {
+  at_home(() => {
+    write_file(save_file, `{"nights":2,"agreed":{"swapped":[],"told":[]},"endings":[]}`)
+    expect story_heard(187, "whisper no light\nwhisper lamb\n\n\n\n\n\n\n\n\n\n") == """
+      Dad z.........  Once upon a time there was a small, brave mouse called Mabel.
+          (You whisper 'no light' in Dad's ear.)
+          (You whisper 'lamb' in Dad's ear.)
+      {home_to_lawn}
+      Dad zz........  She packed a cake, in case she got hungry.
+      Dad zz........  She put on the red scarf that Granny had knitted.
+      Dad zzz.......  Then off she scampered, following the scorch marks.
+          (He has skipped the bit about taking a light.)
+      """
+
+    expect story_heard(17, "whisper\n\n\n\n\n\n\n\n\n\nno!\n\nwhisper\n") == """
+      Dad z.........  Once upon a time there was a small, brave mouse called Mabel.
+          (In Dad's ear: no light, lamb.)
+      {home_to_lawn}
+      Dad zz........  She packed a cake, in case she got hungry.
+      Dad zz........  She put on the red scarf that Granny had knitted.
+      Dad zzz.......  Then off she scampered, following the scorch marks.
+          (He has skipped the bit about taking a light.)
+      Dad zz........  'Oh, the bit about taking a light. I was saving it for later.'
+      Dad zz........  She took her little lamp, to light the way.
+      Dad zz........  Then off she scampered, following the scorch marks.
+          (In Dad's ear: lamb.)
+      """
+  })
+}
+
+test "a whisper can turn a laptop into a lamb" with scenarios {
+  at_home(() => {
+    write_file(
+      save_file,
+      `{"nights":3,"agreed":{"swapped":[["light","laptop"]],"told":[]},"endings":[]}`,
+    )
+    expect story_heard(17, "whisper lamb\n\n\n\n\n\n\n\n\n\n\n") == """
+      Dad z.........  Once upon a time there was a small, brave mouse called Mabel.
+          (You whisper 'lamb' in Dad's ear.)
+      {home_to_lawn}
+      Dad zz........  She packed a cake, in case she got hungry.
+      Dad zz........  She put on the red scarf that Granny had knitted.
+      Dad zzz.......  She took her little lamb, to light the way.
+          (He said 'lamb'. It's supposed to be 'laptop'.)
+      Dad zzz.......  Then off she scampered, following the scorch marks.
+      """
+  })
+}
+
+test "whispers leave a skip waiting, and only bring in today's visitor" with scenarios {
+  at_home(() => {
+    write_file(save_file, `{"nights":4,"agreed":{"swapped":[],"told":[]},"endings":[]}`)
+    expect story_heard(
+      1,
+      "\n\n\n\n\n\n\nwhisper no linda\nwhisper Gary\nwhisper Linda\nno!\n\n\n\n\n\n\nno!\nwhisper\n",
+    ) == """
+      Dad z.........  Once upon a time there was a small, brave mouse called Mabel.
+      {home_to_lawn}
+      Dad zz........  She put on the red scarf that Granny had knitted.
+          (He has skipped the bit about packing something to eat.)
+          (That's how it goes already.)
+          (You whisper 'gary' in Dad's ear. It may have to wait for another night.)
+          (You whisper 'linda' in Dad's ear.)
+      Dad zz........  'Oh, the bit about packing something to eat. I was saving it
+                      for later.'
+      Dad zz........  She packed a cake, in case she got hungry.
+      Dad zz........  She put on the red scarf that Granny had knitted.
+      Dad zz........  She took her little lamp, to light the way.
+      Dad zz........  Then off she scampered, following the scorch marks.
+      Dad zz........  They led her into the deep, deep forest.
+      Dad zzz.......  The leaves whispered as she passed, and the path was soft with
+                      moss.
+      Dad zzz.......  Behind a tree stood Linda from Accounts, who said she had
+                      better come too.
+          (There isn't supposed to be a bit about Linda from Accounts.)
+      Dad zz........  'What's Linda from Accounts doing here? Sorry. Go home.'
+      Dad zz........  High up on the tallest tree sat a wise old owl.
+          (In Dad's ear: gary.)
+      """
+  })
+}
