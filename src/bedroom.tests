@@ -1,7 +1,7 @@
 import ./helpers { any_version, version_with }
 import ./slips { Slip }
 import ./story/story
-import ./version { all_changes }
+import ./version { Change, Version, all_changes }
 
 // Returns a first night on which Dad has just said "wagon", and nothing else has been kept.
 fn at_the_wagon() -> Bedroom {
@@ -410,5 +410,82 @@ test "until Dad makes a whispered slip, the night goes as it would have" (seed: 
     printed = room.respond("")
     if room.night.slip is some(slip) and room.night.whispers.has(slip.change) { break }
     expect printed == quiet.respond("")
+  }
+}
+
+// The rules for whispers, written plainly and apart from the code that they check.
+data ModelEar { waiting: List<Change> = [], accepted_tonight: Int = 0 }
+
+// The line on which Dad would make this slip tonight, if there is one.
+fn line_for(change: Change, night: Night) -> Int? {
+  origin = match change {
+    :swap(_, text) => vocabulary.first_where(word => word.text == text)?.origin
+    :put_in(passage) => some(passage.origin)
+    :leave_out(_) => none
+  }
+
+  if origin is some(:work(day)) and day != night.today { return none }
+
+  changed = story.tell(night.agreed.after(change))
+  for at, line in story.tell(night.agreed) {
+    if line != changed[at] { return at }
+  }
+
+  none
+}
+
+fn alters(change: Change, ours: Version) -> Bool { ours.after(change).changes_since(ours).size > 0 }
+
+fn ModelEar.hear(edit self, change: Change, night: Night) -> Text {
+  if not alters(change, night.agreed) { return "That's how it goes already." }
+  if not alters(change, Version.book()) { return "You can't whisper the book back." }
+  if @waiting.has(change) { return "That's in his ear already." }
+  if @accepted_tonight == 3 { return "That's enough whispering for one night." }
+
+  if change is :swap(role, _) {
+    @waiting = @waiting.filter(other => not (other is :swap(same, _) and same == role))
+  }
+
+  @waiting.push(change)
+  @accepted_tonight += 1
+  is_ahead = line_for(change, night) is some(at) and at > night.at
+  "You whisper '{spelling(change)}' in Dad's ear."
+    + if is_ahead { "" } else { " It may have to wait for another night." }
+}
+
+// These fall on the same few lines, so they often get in each other's way.
+const crowded_changes: List<Change> = all_changes.filter(
+  change => change is :put_in(_) | :leave_out(_) | :swap(:snack | :light | :guide, _)
+)
+
+test "over a week of nights, whispers go as the model says" (seed: Int) {
+  var rng = random.new(seed), model = ModelEar {}, remembered = Memory { agreed: any_version(seed) }
+  for _ in 0..7 {
+    var room = Bedroom(remembered, random.new(rng.below(1000)))
+    model.accepted_tonight = 0
+    while not room.is_over() {
+      made = room.night.slip?.change
+      due = model.waiting.first_where(change => line_for(change, room.night) == room.night.at)
+      if due is some(oldest) { expect made == oldest }
+
+      while rng.below(4) == 0 {
+        choices = if rng.below(2) == 0 { all_changes } else { crowded_changes }
+        wanted = choices[rng.below(choices.size)]
+        answer = model.hear(wanted, room.night)
+        expect room.respond("whisper {spelling(wanted)}") == aside(answer)
+      }
+
+      if rng.below(40) == 0 {
+        _ = room.respond("quit")
+      } else {
+        if rng.below(2) == 0 { _ = room.respond(room.night.agreed_line()) }
+        _ = room.respond("")
+        model.waiting = model.waiting.filter(change => change != made)
+      }
+
+      expect room.memory().whispers == model.waiting
+    }
+
+    remembered = room.memory()
   }
 }
