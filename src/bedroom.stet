@@ -103,6 +103,7 @@ pub fn Bedroom.new(take before: Memory, take rng: Rng) -> Bedroom {
 
   // Earlier nights' whispers are still waiting, and don't count towards tonight's three.
   claim result.night.whispers == old before.whispers and result.night.whispered_tonight == 0
+  claim result.night.heeds_whispers()
 
   // His workdays come in turn.
   claim Int(result.night.today) == old before.nights % 4
@@ -179,6 +180,22 @@ pub fn Bedroom.respond(edit self, typed: Str) -> Text {
   claim if understand(typed) is :whisper(_) {
     @night.differs_only_in_whispers_from(old @night) and not @is_over()
   }
+
+  // A whisper that's accepted joins those that are waiting, and any other changes nothing.
+  claim if understand(typed) is :whisper(whispered) {
+    was = old @night
+    if whispered is :asks_for(change) and was.would_accept(change) {
+      @night.whispers == was.whispers_with(change)
+    } else {
+      identical(@night, was)
+    }
+  }
+
+  // When a line passes, Dad forgets no whisper but the one that was kept.
+  claim if understand(typed) is :listen { @night.whispers == (old @night).other_whispers() }
+
+  // Dad makes a whispered slip at his first chance.
+  claim if understand(typed) is :listen and not @is_over() { @night.heeds_whispers() }
 
   // No other request keeps a slip, takes one back or makes Dad sleepier.
   claim if understand(typed) is not :listen | :object | :whisper(_) {

@@ -41,12 +41,25 @@ pub type Night {
   }
   claim if @slip is some(slip) { not slips.is_from_another_day(slip.change, @today) }
   claim every method { @today == old @today }
+  claim every method { old @whispered_tonight <= @whispered_tonight }
   // Dad only falls asleep before the end if a slip was let pass tonight.
   claim if not @has_kept_a_slip { @outcome != :dozed_off }
   // That's because until then, each line only brings its share of the story's sleepiness.
   claim if not @has_kept_a_slip {
     @sleepiness <= sleepiness_at_start + @at * (sleepiness_per_story / tell(@agreed).size)
   }
+
+// Whether Dad's slip is the oldest of the whispers that fit this line, if any do.
+pub spec fn Night.heeds_whispers(self) -> Bool {
+  oldest = @whispers.first_where(change => slips.fits(change, @agreed, @at, @today))
+  oldest is none or @slip?.change == oldest
+}
+
+// The whispers that go on waiting once his slip has been kept or corrected.
+pub spec fn Night.other_whispers(self) -> [Change] {
+  slip = @slip else return @whispers
+  @whispers.filter(change => change != slip.change)
+}
 
 // Dad opens the book, and reads the first line.
 pub fn Night.new(
@@ -58,6 +71,8 @@ pub fn Night.new(
   claim identical(result.agreed, old agreed)
   claim result.today == today
   claim result.at == 0 and result.outcome is none and not result.has_kept_a_slip
+  claim result.whispers == old whispers and result.whispered_tonight == 0
+  claim result.heeds_whispers()
 
   slip = slips.whispered(whispers, agreed, 0, today)
     else slips.choose(agreed, 0, today, sleepiness_at_start, edit rng)
@@ -105,6 +120,10 @@ pub fn Night.let_pass(edit self) {
     @sleepiness > old @sleepiness + sleepiness_per_story / tell(@agreed).size
   }
 
+  // Only a kept slip's whisper stops waiting, and the others have their chance on the next line.
+  claim @whispers == (old self).other_whispers() and @whispered_tonight == old @whispered_tonight
+  claim if @outcome is none { @heeds_whispers() }
+
   var lull = 0
   if @slip.take() is some(slip) {
     @agreed = @agreed.after(slip.change)
@@ -137,6 +156,8 @@ pub spec fn Night.is_put_right_from(self, earlier: Night) -> Bool {
     and @at == earlier.at
     and @outcome == earlier.outcome
     and @has_kept_a_slip == earlier.has_kept_a_slip
+    and @whispers == earlier.other_whispers()
+    and @whispered_tonight == earlier.whispered_tonight
 }
 
 pub fn Night.correct(edit self, objection: Objection) -> Verdict {
@@ -148,9 +169,8 @@ pub fn Night.correct(edit self, objection: Objection) -> Verdict {
   claim if result is :right { @is_put_right_from(old self) } else { identical(self, old self) }
 
   verdict = objection.judge(@agreed, @slip?.change, @agreed_line())
-  if verdict is :right {
-    corrected = @slip.take()?.change
-    @whispers.retain(waiting => waiting != corrected)
+  if verdict is :right and @slip.take() is some(slip) {
+    @whispers.retain(waiting => waiting != slip.change)
     @sleepiness = max(@sleepiness - waking_per_correction, 0)
   }
 
@@ -167,9 +187,40 @@ pub spec fn Night.differs_only_in_whispers_from(self, earlier: Night) -> Bool {
     and identical(@rng, earlier.rng)
 }
 
+pub spec fn Night.would_accept(self, change: Change) -> Bool {
+  not (@agreed.has(change) or Version.book().has(change) or @whispers.has(change))
+    and @whispered_tonight < 3
+}
+
+pub spec fn Night.whispers_with(self, newest: Change) -> [Change] {
+  @whispers.filter(
+    change => not (change is :swap(role, _) and newest is :swap(same, _) and role == same)
+  ) + [newest]
+}
+
 // The child asks for a slip. If it's accepted, it waits until Dad comes to its line.
 pub fn Night.whisper(edit self, change: Change) -> WhisperVerdict {
   claim @differs_only_in_whispers_from(old self)
+
+  // It's accepted just if it's something new, and she hasn't had her three.
+  claim (result is :accepted) == (old self).would_accept(change)
+
+  // It's then the newest, and only a word for the same thing makes way for it.
+  claim if result is :accepted {
+    @whispers == (old self).whispers_with(change)
+      and @whispered_tonight == old @whispered_tonight + 1
+  } else {
+    identical(self, old self)
+  }
+
+  // She can't whisper the book back.
+  claim if result is :accepted {
+    match change {
+      :swap(role, word) => word != role.printed
+      :put_in(passage) => passage.origin is not :book
+      :leave_out(passage) => passage.origin is :book
+    }
+  }
 
   if @agreed.has(change) { return :already_agreed }
   if Version.book().has(change) { return :as_printed }

@@ -45,6 +45,8 @@ fn cause_of_saying(origin: Origin, today: Workday) -> Cause? {
 
 // Returns none if the change belongs to another workday.
 pub fn cause_of(change: Change, today: Workday) -> Cause? {
+  claim (result is none) == is_from_another_day(change, today)
+
   match change {
     :swap(_, word) => cause_of_saying(origin_of(word), today)
     :put_in(passage) => cause_of_saying(passage.origin, today)
@@ -87,8 +89,16 @@ fn possible(agreed: Version, at: Size, today: Workday) -> List<Slip> {
   slips
 }
 
+// Whether line `at` is a chance for Dad to make this change, if it has been whispered.
+pub spec fn fits(change: Change, agreed: Version, at: Size, today: Workday) -> Bool {
+  not is_from_another_day(change, today)
+    and first_shows_at(tell(agreed), tell(agreed.after(change)), at)
+}
+
 // Returns the slip for the oldest whisper that fits line `at`.
 pub fn whispered(whispers: [Change], agreed: Version, at: Size, today: Workday) -> Slip? {
+  claim result?.change == whispers.first_where(change => fits(change, agreed, at, today))
+
   for change in whispers {
     cause = cause_of(change, today) else continue
     if first_shows_at(tell(agreed), tell(agreed.after(change)), at) {
