@@ -19,6 +19,13 @@ if cmp -s ours book; then echo "no slip was kept"; exit 1; fi
 "$PROGRAM" --save dad < shouting > tonight
 "$PROGRAM" --save dad ours | cmp - ours
 
+# Nor does a megabyte of whispering, and a whisper after it is still waiting tomorrow.
+{ printf 'whisper '; cat shouting; echo 'whisper pug'; } | "$PROGRAM" --save ear > tonight
+grep -q "Dad doesn't catch that" tonight
+echo whisper | "$PROGRAM" --save ear > tonight
+grep -q "(In Dad's ear: pug.)" tonight
+"$PROGRAM" --save ear ours | cmp - book
+
 # A memory that can't be opened stops both `ours` and the game, and leaves the book readable.
 mkdir -p stuck/memory.json
 echo x > stuck/memory.json/keep
