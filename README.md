@@ -24,6 +24,7 @@ of the story has to cope with it, tonight and from now on.
 | nothing, just Enter | let it pass |
 | the right word, as in `dragon!` | correct a word |
 | `no!` | object to a line that he has skipped or made up |
+| `whisper pug` | put a slip into his head for later, three times a night |
 | `think` | remember how the line should go |
 | `hints` | have his slips pointed out, or not. They are until you've heard an ending |
 | `ours`, `book` | read either version |
@@ -38,6 +39,30 @@ stays with you. The story has eight endings, which depend on the slips that you 
 Dad's memory is in `$XDG_STATE_HOME/bedtime`, or else `%LOCALAPPDATA%\bedtime` or
 `~/.local/state/bedtime`. To start afresh, name another folder with `--save FOLDER`. `--seed N` makes
 a night repeatable.
+
+## Whispering
+
+A whisper asks for one slip. It neither corrects the line that you've just heard nor lets it pass.
+
+| Type | To |
+|-|-|
+| `whisper lamb` | have him say a story word |
+| `whisper no scarf` | have him leave a line out |
+| `whisper linda` | have him put a line in |
+| `whisper` | see what's waiting in his ear, oldest first |
+
+The book's lines are `food`, `light`, `scarf`, `please`, `mat` and `teeth`. His visitors from work
+are `linda`, `printer`, `gary` and `bus`.
+
+Dad takes three whispers a night, but none that's already agreed or waiting, and you can't whisper
+the book back. A new word replaces any that's waiting for the same thing, as `stamp` does `lamb`.
+
+When he next comes to the line where a whisper first matters, tonight or later, he makes that slip
+for certain, and you correct it or keep it like any other. Until you do, it goes on waiting.
+- A word or a visitor from work waits for its own workday.
+- A word whose line is left out waits until that line is agreed again.
+- He makes one slip at most in a line, and none in a rereading. If several whispers fit a line, he
+  takes the oldest, and the others wait.
 
 ## What's proved, and what's tested
 
@@ -65,13 +90,21 @@ Proved, for calls that return:
   - These rules start from the words that Dad finds in your reply. The build checks that he finds
     `no` and each story word when it's typed alone, in lower case, with or without a `!`. Finding
     them in other replies is only tested.
+- **Whispers.** Whatever Dad takes as a whisper leaves the agreed version, his place, his slip and
+  his sleepiness alone. Recognizing a whisper, and which slip it asks for, is only tested.
+  - It's accepted exactly when it isn't agreed, the book's or already waiting, and fewer than three
+    have been accepted tonight. It's then the newest, and replaces only a word for the same thing.
+  - Otherwise a whisper stops waiting just when that same slip is kept or corrected.
+  - On each new line that he reads, Dad makes the slip for the oldest whisper that first alters that
+    line and isn't from another workday, if there is one.
 - **Sleep.** Dad never dozes off before the end unless you let a slip pass that night. A kept slip
   makes him sleepier. He dozes off just when his sleepiness is full, and stays just when he gets to
   the end with at least eight tenths of it.
 - **Work.** His workdays come in turn, and only today's brings a word or a visitor into the story.
 - **Memory.** It decodes to what was encoded. A night starts from what was loaded from the save
-  folder, and what's saved there is the agreed version, the count of nights and the endings heard.
-  Nothing is printed during a night until those have been saved. The clock plays no part.
+  folder, and what's saved there is the agreed version, the count of nights, the endings heard and
+  the waiting whispers, in order. Nothing is printed during a night until those have been saved. The
+  clock plays no part.
 - **An unreadable memory.** Loading gives what was read, decoded. It only gives a first night instead
   if the system says that nothing is there. If loading fails, the program reports an error and exits
   with 1. Until it has succeeded, neither playing nor `ours` prints any story, and nothing is saved.
@@ -86,6 +119,8 @@ Only tested:
 - That no later scene denies what the wagon did. The lines that he gets, and a dragon doesn't, are
   held word for word to a list. That those agree with the rest of the story was checked by reading.
 - Picking the words out of what you typed, and which words name each skipped or added line.
+- Which aside answers a whisper, including when it "may have to wait", and that a seeded night goes
+  as it would have until Dad makes a whispered slip.
 - That the book's text is the one in test/book.txt, and that `ours` prints the whole agreed story.
 - The wording of Dad's answers and of the hints, the row of z's, and how lines are wrapped.
 - That Dad slips more as he tires, that his eye can stray back to the page, and that each ending can
@@ -94,11 +129,12 @@ Only tested:
   second game. That the error for an unreadable memory names memory.json.
 
 Checked as the program runs: that a version has only words that Dad knows, each time that one is
-loaded or changed.
+loaded or changed, and that each whisper in his memory is a slip that he knows, and not the book's.
 
 ## The code
 
 src/words.stet and src/version.stet say what can change, and src/story/ tells the story in any
 version. A slip is any change that first shows on the line that Dad has reached (src/slips.stet), so
 a new word only needs its row, its scenes and its phrases in test/consequences.txt. src/night.stet
-and src/objection.stet have the rules, and src/bedroom.stet the conversation.
+and src/objection.stet have the rules, src/whisper.stet reads a whisper, and src/bedroom.stet has the
+conversation.
