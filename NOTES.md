@@ -43,7 +43,8 @@ None.
 - Dad hears a word whatever marks touch it, and "…" counts as "...". A story word straight after
   "not" or "isn't a" isn't asked for, unless a pause such as a comma or a dash comes between.
 - An added line is taken back by any reply that has "no", "nope", "wrong", or both "made" and "up",
-  unless it asks for a story word that isn't agreed. "you skipped a bit" alone is unclear there.
+  unless it's a whisper, or asks for a story word that isn't agreed. "you skipped a bit" alone is
+  unclear there.
 - A line that's left out keeps its word. If the cake became a rake, it's still a rake when the packing
   comes back, and Dad insists on the rake meanwhile.
 - Only a moose's nose fits into her home. A grouse has a beak wherever the others have a nose or a
