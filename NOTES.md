@@ -1,7 +1,10 @@
 # Notes
 
 ## Open questions about the spec
-None.
+- Should Dad be able to slip on a line that "again" has brought him back to? The ticket has him come
+  to it "just as he would after Enter", which could mean with a new slip. Rules 2 and 8 forbid that,
+  and the ticket doesn't name them, so they win: until he's past the furthest line that he has read
+  tonight, he makes no slip, not even a whispered one.
 
 ## Rules that must always hold
 1. A slip that I let pass is in every later mention, and every scene that depends on it copes. No
@@ -28,13 +31,20 @@ None.
     letting the slip pass changes the story.
 15. Dad makes a whispered slip at his first chance under the rules for whispers, and never forgets it
     until it's kept, corrected or replaced.
+16. Saying "again" never keeps a slip, and never takes one back.
+17. If I let no slip pass and never send him back, Dad always gets to the end.
 
 ## Other rules
 - Dad makes at most one slip in a line, and rereads a corrected line without another.
 - A slip is only kept once the child lets it pass. One that's waiting when she quits, or when the
   input ends, is dropped. Those kept earlier stay, even if Dad never gets to the end.
 - A wrong correction costs nothing, and she may try again.
-- A kept slip makes Dad a little sleepier. If every slip is corrected, he always gets to the end.
+- A kept slip makes Dad a little sleepier, once. Hearing it again costs what any line does.
+- Going back takes no reading back. The lines that he reads over, going back or on, are rereadings,
+  so they have no slips, and a whisper for one of them waits for another night.
+- "again" counts only as the whole reply, in any capitals, and with any `.` or `!`, but not `?`. One
+  that only has him repeat the line doesn't count as sending him back.
+- With the same seed, "again" makes no difference to a night until Dad first goes back.
 - "y", "yes", "ok", "okay", "go on", "keep" and "keep it" count as Enter. "goodnight" quits.
 - "I don't mind", "why not" and "what happens next" count as Enter too. "skip it" takes back an added
   line, gets "Mm-hm." on a skipped one, where the slip goes on waiting, and elsewhere is like "no!".
@@ -62,8 +72,8 @@ None.
 - In a whisper, capitals, marks, "a", "an" and "the" are ignored, even before "whisper". A number
   isn't a mark. "sock" means "socks", but a line's name has to be exact.
 - An accepted whisper "may have to wait" if it's from another workday, or if it first matters on no
-  later line of the agreed version. While a skipped or added line is waiting, the present line is
-  the one that `think` gives.
+  line of the agreed version after the furthest that he has read tonight. While a skipped or added
+  line is waiting, that's the one that `think` gives.
 - A whispered word can replace any agreed one, though left to himself Dad never turns a laptop into
   a lamb.
 - If Dad skips to the line where a whisper first matters, and the skip is kept, he has read that line,
