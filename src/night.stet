@@ -28,6 +28,7 @@ pub type Night {
   pub readonly today: Workday,
   pub readonly at: Size = 0,        // The line that Dad has just read.
   pub readonly slip: Slip? = none,  // His slip in that line, until it's corrected or kept.
+  pub readonly furthest: Size = 0,  // The furthest line that he has come to tonight.
   pub readonly sleepiness: Sleepiness = sleepiness_at_start,
   pub readonly outcome: Outcome? = none,
   pub readonly has_kept_a_slip: ProofOnly<Bool> = proof_only(false),
@@ -132,17 +133,33 @@ pub fn Night.let_pass(edit self) {
     lull = lull_per_kept_slip
   }
 
-  line_count = tell(@agreed).size
-  if @at + 1 == line_count {
+  if @at + 1 == tell(@agreed).size {
     @outcome = if @sleepiness >= too_sleepy_to_leave { :stayed } else { :left }
     return
   }
 
-  @at += 1
-  @sleepiness = min(@sleepiness + sleepiness_per_story / line_count + lull, asleep)
+  @come_to(@at + 1, lull)
+}
+
+// The child says "again". Returns false if Dad stays where he is.
+pub fn Night.go_back(edit self) -> Bool {
+  require @outcome is none
+
+  if @at == 0 or @slip is not none { return false }
+
+  @come_to(@at - 1, lull: 0)
+  true
+}
+
+// Dad only slips on a line that's new tonight, or he'd contradict what the child has heard.
+fn Night.come_to(edit self, line: Size, lull: Int) {
+  is_new = line > @furthest
+  @at = line
+  @furthest = max(@furthest, line)
+  @sleepiness = min(@sleepiness + sleepiness_per_story / tell(@agreed).size + lull, asleep)
   if @sleepiness == asleep {
     @outcome = :dozed_off
-  } else {
+  } else if is_new {
     @slip = slips.whispered(@whispers, @agreed, @at, @today)
       else slips.choose(@agreed, @at, @today, @sleepiness, edit @rng)
   }
@@ -239,7 +256,7 @@ pub fn Night.is_still_to_come(self, change: Change) -> Bool {
 
   lines = tell(@agreed)
   changed = tell(@agreed.after(change))
-  for later in @at + 1..lines.size {
+  for later in @furthest + 1..lines.size {
     if first_shows_at(lines, changed, later) { return true }
   }
 

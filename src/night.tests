@@ -47,6 +47,7 @@ test "a right correction wakes Dad once, and a wrong one leaves the slip to try 
     agreed: Version.book(),
     today: :accounts,
     at: 5,
+    furthest: 5,
     sleepiness: 500,
     has_kept_a_slip: proof_only(true),
     rng: random.new(1),
@@ -184,4 +185,76 @@ test "every whisper comes up in one night, unless it's from another workday" {
     _ = night.play(100)
     expect night.whispers.has(change) == (origin is some(:work(day)) and day != today)
   }
+}
+
+test "going back a line makes Dad as much sleepier as going on does" {
+  var night = night_with(Version.book(), [])
+  night.let_pass()
+  _ = night.correct(Objection(night.agreed_line()))
+  before = night.sleepiness
+  per_line = 840 / tell(Version.book()).size
+
+  expect night.go_back()
+  expect night.at == 0 and night.sleepiness == before + per_line
+  night.let_pass()
+  expect night.at == 1 and night.sleepiness == before + 2 * per_line
+}
+
+test "Dad doesn't go back from the first line, or from a slip that's waiting" {
+  line = each(0, light_line)
+  var night = night_with(Version.book(), [lamb])
+  night.read_up_to(line)
+  before = copy night
+  expect not night.go_back()
+  expect night.at == line and night.slip == before.slip and night.sleepiness == before.sleepiness
+  expect night.agreed == before.agreed and night.whispers == [lamb]
+}
+
+test "however the child sends him back and on, Dad reads each line just as it first stood" (
+  seed: Int,
+  today: Workday,
+) {
+  var rng = random.new(seed), night = Night(any_version(seed), today, random.new(seed))
+  var heard = List<Text>()
+  while night.outcome is none {
+    if rng.below(2) == 0 and night.at == heard.size {
+      _ = night.correct(Objection(night.agreed_line()))
+    }
+
+    if night.at < heard.size {
+      expect night.slip is none and night.spoken_line() == heard[night.at]
+    } else {
+      heard.push(night.spoken_line())
+    }
+
+    has_gone_back = rng.below(3) == 0 and night.go_back()
+    if not has_gone_back { night.let_pass() }
+  }
+
+  expect heard == tell(night.agreed)[..heard.size]
+}
+
+test "a whisper for a line that he has read waits, and one for the next new line doesn't" {
+  no_scarf = Change.leave_out(:scarf)
+  var night = night_with(Version.book(), [])
+  night.read_up_to(scarf_line)
+  _ = night.correct(Objection(night.agreed_line()))
+  expect night.go_back()
+  expect night.whisper(no_scarf) == :accepted and not night.is_still_to_come(no_scarf)
+  expect night.whisper(lamb) == :accepted and night.is_still_to_come(lamb)
+
+  night.let_pass()
+  expect night.at == scarf_line and night.slip is none
+  night.let_pass()
+  expect night.slip?.change == lamb and night.whispers == [no_scarf, lamb]
+}
+
+test "going back doesn't use up the line that a corrected skip had jumped to" {
+  var night = night_with(Version.book(), [lamb, :leave_out(:scarf)])
+  night.read_up_to(scarf_line)
+  expect night.correct(Objection("no")) == :right
+  expect night.go_back()
+  night.let_pass()
+  night.let_pass()
+  expect night.slip?.change == lamb
 }
