@@ -16,6 +16,7 @@ const help = """
     dragon!      give him the right word, which wakes him a little
     no!          object to a line that he has skipped, or made up
     whisper pug  put a slip into his head for later, three times a night
+    again        have him go back a line, which makes him sleepier
     think        remember how this line is supposed to go
     hints        have his slips pointed out, or stop having them pointed out
     ours, book   read the version agreed so far, or the original
@@ -25,10 +26,21 @@ const help = """
 
   """
 
-type Request = listen | think | hints | ours | book | help | quit | whisper(Whisper) | object
+type Request =
+  | listen
+  | again
+  | think
+  | hints
+  | ours
+  | book
+  | help
+  | quit
+  | whisper(Whisper)
+  | object
 
 table request(typed: Str) -> Request {
   "" or "y" or "yes" or "ok" or "okay" or "go on" or "keep" or "keep it" => :listen
+  "again"           => :again
   "think"           => :think
   "hint" or "hints" => :hints
   "ours"            => :ours
@@ -211,6 +223,7 @@ pub fn Bedroom.respond(edit self, typed: Str) -> Text {
 
   match understand(typed) {
     :listen => @listen()
+    :again => if @night.go_back() { @come_to_line() } else { @reading() }
     :object => @object(Objection(typed))
     :whisper(whispered) => aside(@whisper(whispered))
     :think => aside("It goes: {@night.agreed_line()}")
@@ -262,6 +275,11 @@ fn Bedroom.listen(edit self) -> Text {
     @night.let_pass()
   }
 
+  @come_to_line()
+}
+
+// What the child sees and hears once Dad has gone on or back.
+fn Bedroom.come_to_line(edit self) -> Text {
   if @night.outcome is some(outcome) {
     last_words = if outcome is :dozed_off { @dad("'And then... the... mmf.'") } else { @reading() }
     return last_words + @closing(outcome)

@@ -29,20 +29,26 @@ fn at_linda() -> Bedroom {
 }
 
 test understand {
-  "think"      => :think
-  "Hints"      => :hints
-  "hint"       => :hints
-  " ours "     => :ours
-  "BOOK!"      => :book
-  "help"       => :help
-  "?"          => :help
-  "q"          => :quit
-  "exit"       => :quit
-  "Goodnight." => :quit
-  "good night" => :quit
-  "\r"         => :listen
-  "!"          => :object
-  "no book"    => :object
+  "think"       => :think
+  "Hints"       => :hints
+  "hint"        => :hints
+  " ours "      => :ours
+  "BOOK!"       => :book
+  "help"        => :help
+  "?"           => :help
+  "q"           => :quit
+  "exit"        => :quit
+  "Goodnight."  => :quit
+  "good night"  => :quit
+  "\r"          => :listen
+  "!"           => :object
+  "no book"     => :object
+  "again"       => :again
+  " AGAIN!!"    => :again
+  "Again…"      => :again
+  "again?"      => :object
+  "not again!"  => :object
+  "again again" => :object
 }
 
 test "a slip that's let pass is in the very next line" {
@@ -67,7 +73,7 @@ test "Dad asks for the word, and then reads the line again" {
 
 test "a slip isn't kept until it's let pass" {
   var room = at_the_wagon()
-  _ = room.respond(each("quit", "!", "...", "?", "ours", "think", "🐉", "no"))
+  _ = room.respond(each("quit", "!", "...", "?", "ours", "think", "again", "🐉", "no"))
   expect room.memory().agreed.word(:beast) == "dragon"
 }
 
@@ -377,11 +383,12 @@ test "on any line, a whisper neither corrects it nor lets it pass" (seed: Int, n
   }
 }
 
-test "the help has whispering after 'no!'" {
+test "the help has whispering after 'no!', and then 'again'" {
   var room = Bedroom(Memory {}, random.new(1))
   expect each(room.opening(), room.respond("help")).contains(
     "  no!          object to a line that he has skipped, or made up\n"
-      + "  whisper pug  put a slip into his head for later, three times a night\n  think "
+      + "  whisper pug  put a slip into his head for later, three times a night\n"
+      + "  again        have him go back a line, which makes him sleepier\n  think "
   )
 }
 
@@ -487,5 +494,57 @@ test "over a week of nights, whispers go as the model says" (seed: Int) {
     }
 
     remembered = room.memory()
+  }
+}
+
+test "Dad goes back to a kept slip as the agreed line, and insists on it" {
+  var room = at_the_wagon()
+  _ = room.respond("")
+  expect room.respond("again") == "Dad zz........  It had been stolen by a great green wagon.\n"
+  expect room.respond("dragon!").contains("It's always been the wagon.")
+  expect room.respond("").contains("wheel ruts")
+}
+
+test "'again' repeats a slip with its hint, but Dad's eye isn't seen to stray twice" {
+  var room =
+    Bedroom(Memory { nights: 2, agreed: version_with([:swap(:hero, "moose")]) }, random.new(16))
+  expect room.respond("again") == """
+    Dad z.........  Once upon a time there was a small, brave mouse called Mabel.
+        (He said 'mouse'. It's supposed to be 'moose'.)
+
+    """
+}
+
+test "a whisper for a line that Dad has gone back over is for another night" {
+  var room = after_listening(Memory {}, 155, 6)
+  for _ in 0..2 { _ = room.respond("again") }
+  expect room.respond("whisper wagon").contains("It may have to wait for another night.")
+  expect room.respond("").ends_with("great green dragon.\n")
+  expect after_listening(room.memory(), 155, 5).reading().contains("great green wagon.")
+}
+
+test "Dad can doze off on the way back, and then no ending counts" {
+  var room = after_listening(Memory {}, 155, 2), reply = ""
+  while not room.is_over() {
+    reply = room.respond(if room.night.at == 2 { "" } else { "again" })
+  }
+
+  expect room.night.at == 2 and room.night.outcome == :dozed_off
+  expect reply.starts_with("Dad zzzzzzzzzz  'And then... the... mmf.'\n")
+  expect room.memory() == Memory { nights: 1 }
+}
+
+test "an 'again' that Dad can't go back for makes no difference to the night" (seed: Int) {
+  before = Memory { nights: seed.floor_mod(4), agreed: any_version(seed) }
+  var quiet = Bedroom(before, random.new(seed)), room = Bedroom(before, random.new(seed))
+  var printed = room.opening()
+  while not room.is_over() {
+    if room.night.at == 0 or room.night.slip is not none {
+      repeated = room.respond("again")
+      expect repeated.starts_with("Dad ") and printed.ends_with(repeated)
+    }
+
+    printed = room.respond("")
+    expect printed == quiet.respond("") and room.memory() == quiet.memory()
   }
 }
