@@ -421,7 +421,11 @@ test "until Dad makes a whispered slip, the night goes as it would have" (seed: 
 }
 
 // The rules for whispers, written plainly and apart from the code that they check.
-data ModelEar { waiting: List<Change> = [], accepted_tonight: Int = 0 }
+data ModelEar {
+  waiting: List<Change> = [],
+  accepted_tonight: Int = 0,
+  read_tonight: Set<Int> = Set(),
+}
 
 // The line on which Dad would make this slip tonight, if there is one.
 fn line_for(change: Change, night: Night) -> Int? {
@@ -455,7 +459,7 @@ fn ModelEar.hear(edit self, change: Change, night: Night) -> Text {
 
   @waiting.push(change)
   @accepted_tonight += 1
-  is_ahead = line_for(change, night) is some(at) and at > night.at
+  is_ahead = line_for(change, night) is some(at) and not @read_tonight.has(at)
   "You whisper '{spelling(change)}' in Dad's ear."
     + if is_ahead { "" } else { " It may have to wait for another night." }
 }
@@ -466,14 +470,21 @@ const crowded_changes: List<Change> = all_changes.filter(
 )
 
 test "over a week of nights, whispers go as the model says" (seed: Int) {
+  says_again = each(false, true)
   var rng = random.new(seed), model = ModelEar {}, remembered = Memory { agreed: any_version(seed) }
   for _ in 0..7 {
     var room = Bedroom(remembered, random.new(rng.below(1000)))
-    model.accepted_tonight = 0
+    model = ModelEar { waiting: model.waiting }
     while not room.is_over() {
       made = room.night.slip?.change
       due = model.waiting.first_where(change => line_for(change, room.night) == room.night.at)
-      if due is some(oldest) { expect made == oldest }
+      if model.read_tonight.has(room.night.at) {
+        expect made is none
+      } else if due is some(oldest) {
+        expect made == oldest
+      }
+
+      model.read_tonight.add(room.night.at)
 
       while rng.below(4) == 0 {
         choices = if rng.below(2) == 0 { all_changes } else { crowded_changes }
@@ -484,6 +495,8 @@ test "over a week of nights, whispers go as the model says" (seed: Int) {
 
       if rng.below(40) == 0 {
         _ = room.respond("quit")
+      } else if says_again and made is none and room.night.at > 0 and rng.below(3) == 0 {
+        _ = room.respond("again")
       } else {
         if rng.below(2) == 0 { _ = room.respond(room.night.agreed_line()) }
         _ = room.respond("")

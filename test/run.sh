@@ -38,3 +38,10 @@ for command in ours play; do
 done
 test "$(cat stuck/memory.json/keep)" = x
 "$PROGRAM" --save stuck book | cmp - book
+
+# Sending Dad back for ever sends him to sleep, and on the first line it changes nothing.
+yes "$(printf '\nagain')" | "$PROGRAM" --save back --seed 3 > tonight
+grep -q 'he begins to snore' tonight
+yes again | head -n 10000 | "$PROGRAM" --save back --seed 3 > tonight
+test "$(grep -c '^Dad z\.* *Once upon a time' tonight)" = 10001
+"$PROGRAM" --save back ours | cmp - book
