@@ -93,9 +93,12 @@ const hears_every_word: Bool =
 const hears_no: Bool =
   ["no", "no!"].all(typed => asks_for_just(typed, []) and Objection(typed).has_word("no"))
 
+const hears_again: Bool = ["again", "again!"].all(typed => understand(typed) is :again)
+
 // No story word is mistaken for another, or for a request, as a new word "book" would be.
 claim hears_every_word
 claim hears_no
+claim hears_again
 
 fn aside(text: Str) -> Text { paragraph("    ", "({text})") }
 
@@ -112,6 +115,7 @@ pub fn Bedroom.new(take before: Memory, take rng: Rng) -> Bedroom {
   // Tonight starts from the version that Dad remembers.
   claim identical(result.night.agreed, old before.agreed)
   claim result.night.at == 0 and not result.night.has_kept_a_slip and not result.is_over()
+  claim result.night.furthest == 0 and not result.night.has_gone_back
 
   // Earlier nights' whispers are still waiting, and don't count towards tonight's three.
   claim result.night.whispers == old before.whispers and result.night.whispered_tonight == 0
@@ -171,11 +175,36 @@ pub fn Bedroom.respond(edit self, typed: Str) -> Text {
       or (@night.at == old @night.at and @night.outcome is some(:stayed | :left))
   }
 
-  // Only letting a slip pass counts as keeping one, and without that he never dozes off.
+  // "again" never keeps a slip, takes one back or brings a new one, and Dad forgets no whisper.
+  claim if understand(typed) is :again {
+    identical(@night.agreed, old @night.agreed)
+      and @night.slip == old @night.slip
+      and @night.whispers == old @night.whispers
+      and @night.whispered_tonight == old @night.whispered_tonight
+  }
+
+  // On the first line, or while a slip is waiting, it only has him repeat the line. Otherwise he
+  // goes back one, and reads it as agreed unless he dozes off.
+  claim if understand(typed) is :again {
+    if old @night.at == 0 or old @night.slip is not none {
+      identical(self, old self) and result == @reading()
+    } else {
+      @night.is_sent_back_from(old @night)
+        and (@is_over() or result.ends_with(@dad(@night.agreed_line())))
+    }
+  }
+
+  // Dad never slips on a line that he has already read tonight.
+  claim if understand(typed) is :listen and @night.at <= old @night.furthest { @night.slip is none }
+
+  // Only letting a slip pass counts as keeping one, and only an "again" that moves him counts as
+  // sending him back. Without either, he never dozes off.
   claim @night.has_kept_a_slip
     == (old @night.has_kept_a_slip
       or (understand(typed) is :listen and old @night.slip is not none))
-  claim @night.has_kept_a_slip or @night.outcome != :dozed_off
+  claim @night.has_gone_back
+    == (old @night.has_gone_back or (understand(typed) is :again and @night.at < old @night.at))
+  claim @night.has_kept_a_slip or @night.has_gone_back or @night.outcome != :dozed_off
 
   // A correction is judged against the agreed version. If it's right, Dad drops the slip, wakes a
   // little, and reads the agreed line. If it isn't, nothing changes.
@@ -206,11 +235,13 @@ pub fn Bedroom.respond(edit self, typed: Str) -> Text {
   // When a line passes, Dad forgets no whisper but the one that was kept.
   claim if understand(typed) is :listen { @night.whispers == (old @night).other_whispers() }
 
-  // Dad makes a whispered slip at his first chance.
-  claim if understand(typed) is :listen and not @is_over() { @night.heeds_whispers() }
+  // Dad makes a whispered slip at his first chance, which is on a line that's new tonight.
+  claim if understand(typed) is :listen and not @is_over() and @night.at > old @night.furthest {
+    @night.heeds_whispers()
+  }
 
   // No other request keeps a slip, takes one back or makes Dad sleepier.
-  claim if understand(typed) is not :listen | :object | :whisper(_) {
+  claim if understand(typed) is not :listen | :again | :object | :whisper(_) {
     identical(@night, old @night)
   }
 
@@ -280,6 +311,8 @@ fn Bedroom.listen(edit self) -> Text {
 
 // What the child sees and hears once Dad has gone on or back.
 fn Bedroom.come_to_line(edit self) -> Text {
+  claim if not @is_over() { result.ends_with(@reading()) }
+
   if @night.outcome is some(outcome) {
     last_words = if outcome is :dozed_off { @dad("'And then... the... mmf.'") } else { @reading() }
     return last_words + @closing(outcome)

@@ -32,21 +32,26 @@ pub type Night {
   pub readonly sleepiness: Sleepiness = sleepiness_at_start,
   pub readonly outcome: Outcome? = none,
   pub readonly has_kept_a_slip: ProofOnly<Bool> = proof_only(false),
+  pub readonly has_gone_back: ProofOnly<Bool> = proof_only(false),
   pub readonly whispers: List<Change> = [],  // Those that are waiting, oldest first.
   pub readonly whispered_tonight: Size = 0,
   rng: Rng,
 }
-  claim @at < tell(@agreed).size
+  claim @at <= @furthest < tell(@agreed).size
+  claim if not @has_gone_back { @at == @furthest }
+  // No slip can alter a line before the furthest that Dad has read.
+  claim if @slip is not none { @at == @furthest }
+  claim every method { @furthest == max(old @furthest, @at) }
   claim if @slip is some(slip) {
     first_shows_at(tell(@agreed), tell(@agreed.after(slip.change)), @at)
   }
   claim if @slip is some(slip) { not slips.is_from_another_day(slip.change, @today) }
   claim every method { @today == old @today }
   claim every method { old @whispered_tonight <= @whispered_tonight }
-  // Dad only falls asleep before the end if a slip was let pass tonight.
-  claim if not @has_kept_a_slip { @outcome != :dozed_off }
+  // Dad only falls asleep before the end if a slip was let pass tonight, or he was sent back.
+  claim if not @has_kept_a_slip and not @has_gone_back { @outcome != :dozed_off }
   // That's because until then, each line only brings its share of the story's sleepiness.
-  claim if not @has_kept_a_slip {
+  claim if not @has_kept_a_slip and not @has_gone_back {
     @sleepiness <= sleepiness_at_start + @at * (sleepiness_per_story / tell(@agreed).size)
   }
 
@@ -62,6 +67,16 @@ pub spec fn Night.other_whispers(self) -> [Change] {
   @whispers.filter(change => change != slip.change)
 }
 
+// Whether Dad has gained just one line's share of the story's sleepiness, or else dozed off on it.
+pub spec fn Night.is_a_line_sleepier_than(self, earlier: Night) -> Bool {
+  due = earlier.sleepiness + sleepiness_per_story / tell(@agreed).size
+  if due < asleep {
+    @sleepiness == due and @outcome is none
+  } else {
+    @sleepiness == asleep and @outcome == :dozed_off
+  }
+}
+
 // Dad opens the book, and reads the first line.
 pub fn Night.new(
   take agreed: Version,
@@ -72,6 +87,7 @@ pub fn Night.new(
   claim identical(result.agreed, old agreed)
   claim result.today == today
   claim result.at == 0 and result.outcome is none and not result.has_kept_a_slip
+  claim result.furthest == 0 and not result.has_gone_back
   claim result.whispers == old whispers and result.whispered_tonight == 0
   claim result.heeds_whispers()
 
@@ -100,10 +116,15 @@ pub fn Night.let_pass(edit self) {
   }
 
   claim @has_kept_a_slip == (old @has_kept_a_slip or old @slip is not none)
+  claim @has_gone_back == old @has_gone_back
 
   // The story now has this line just as it was heard, and every earlier line as it was.
   claim tell(@agreed)[old @at] == (old self).spoken_line()
   claim tell(@agreed)[..old @at] == tell(old @agreed)[..old @at]
+
+  // Nor has any other line that she has heard tonight changed, and he doesn't slip on one.
+  claim tell(@agreed)[..old @furthest] == tell(old @agreed)[..old @furthest]
+  claim if @at <= old @furthest { @slip is none }
 
   // Dad reads on by one line. After the last, he has got to the end.
   claim if old @at + 1 < tell(@agreed).size {
@@ -116,14 +137,17 @@ pub fn Night.let_pass(edit self) {
   claim if @at > old @at { (@outcome == :dozed_off) == (@sleepiness == asleep) }
   claim if @at == old @at { (@outcome == :stayed) == (@sleepiness * 10 >= asleep * 8) }
 
+  claim if old @slip is none and @at > old @at { @is_a_line_sleepier_than(old self) }
+
   // A kept slip makes him sleepier than the line alone would have.
   claim if old @slip is not none and @outcome is none {
     @sleepiness > old @sleepiness + sleepiness_per_story / tell(@agreed).size
   }
 
-  // Only a kept slip's whisper stops waiting, and the others have their chance on the next line.
+  // Only a kept slip's whisper stops waiting, and the others have their chance on the next new
+  // line.
   claim @whispers == (old self).other_whispers() and @whispered_tonight == old @whispered_tonight
-  claim if @outcome is none { @heeds_whispers() }
+  claim if @outcome is none and @at > old @furthest { @heeds_whispers() }
 
   var lull = 0
   if @slip.take() is some(slip) {
@@ -141,18 +165,38 @@ pub fn Night.let_pass(edit self) {
   @come_to(@at + 1, lull)
 }
 
+// Whether this is the earlier night with Dad a line further back, and a line sleepier.
+pub spec fn Night.is_sent_back_from(self, earlier: Night) -> Bool {
+  @at == earlier.at - 1
+    and @furthest == earlier.furthest
+    and @has_gone_back
+    and @is_a_line_sleepier_than(earlier)
+}
+
 // The child says "again". Returns false if Dad stays where he is.
 pub fn Night.go_back(edit self) -> Bool {
   require @outcome is none
 
+  claim result == (old @at > 0 and old @slip is none)
+  claim if result { @is_sent_back_from(old self) } else { identical(self, old self) }
+
+  // No slip is kept, taken back or made, and the whispers go on waiting.
+  claim identical(@agreed, old @agreed) and @slip == old @slip
+  claim @has_kept_a_slip == old @has_kept_a_slip
+  claim @whispers == old @whispers and @whispered_tonight == old @whispered_tonight
+
   if @at == 0 or @slip is not none { return false }
 
+  @has_gone_back = proof_only(true)
   @come_to(@at - 1, lull: 0)
   true
 }
 
 // Dad only slips on a line that's new tonight, or he'd contradict what the child has heard.
 fn Night.come_to(edit self, line: Size, lull: Int) {
+  proved require @outcome is none and @slip is none and line < tell(@agreed).size and lull >= 0
+  proved require @has_gone_back or (line == @at + 1 and (lull == 0 or @has_kept_a_slip))
+
   is_new = line > @furthest
   @at = line
   @furthest = max(@furthest, line)
@@ -173,6 +217,8 @@ pub spec fn Night.is_put_right_from(self, earlier: Night) -> Bool {
     and @at == earlier.at
     and @outcome == earlier.outcome
     and @has_kept_a_slip == earlier.has_kept_a_slip
+    and @has_gone_back == earlier.has_gone_back
+    and @furthest == earlier.furthest
     and @whispers == earlier.other_whispers()
     and @whispered_tonight == earlier.whispered_tonight
 }
@@ -201,6 +247,8 @@ pub spec fn Night.differs_only_in_whispers_from(self, earlier: Night) -> Bool {
     and @sleepiness == earlier.sleepiness
     and @outcome == earlier.outcome
     and @has_kept_a_slip == earlier.has_kept_a_slip
+    and @has_gone_back == earlier.has_gone_back
+    and @furthest == earlier.furthest
     and identical(@rng, earlier.rng)
 }
 
