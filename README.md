@@ -25,6 +25,7 @@ of the story has to cope with it, tonight and from now on.
 | the right word, as in `dragon!` | correct a word |
 | `no!` | object to a line that he has skipped or made up |
 | `whisper pug` | put a slip into his head for later, three times a night |
+| `again` | have him go back a line, which makes him sleepier |
 | `think` | remember how the line should go |
 | `hints` | have his slips pointed out, or not. They are until you've heard an ending |
 | `ours`, `book` | read either version |
@@ -39,6 +40,18 @@ stays with you. The story has eight endings, which depend on the slips that you 
 Dad's memory is in `$XDG_STATE_HOME/bedtime`, or else `%LOCALAPPDATA%\bedtime` or
 `~/.local/state/bedtime`. To start afresh, name another folder with `--save FOLDER`. `--seed N` makes
 a night repeatable.
+
+## Again!
+
+`again` has Dad go back one line of your story and read it, and you can answer it in all the usual
+ways. Enter takes him on to the following line, and another `again` takes him back one more. It only
+counts as the whole reply, so `not again!` is an objection.
+
+- Every line that he comes to, going back or on, makes him sleepier. So even if you correct
+  everything, you can get him to stay, or overdo it and send him to sleep.
+- On the first line, or while a slip is waiting, he only repeats the line, and nothing changes.
+- He reads the lines that you've already heard just as they were agreed. His slips start again at the
+  first line that's new tonight.
 
 ## Whispering
 
@@ -61,6 +74,7 @@ When he next comes to the line where a whisper first matters, tonight or later, 
 for certain, and you correct it or keep it like any other. Until you do, it goes on waiting.
 - A word or a visitor from work waits for its own workday.
 - A word whose line is left out waits until that line is agreed again.
+- A whisper for a line that he has already read tonight waits, even if you send him back over it.
 - He makes one slip at most in a line, and none in a rereading. If several whispers fit a line, he
   takes the oldest, and the others wait.
 
@@ -95,11 +109,19 @@ Proved, for calls that return:
   - It's accepted exactly when it isn't agreed, the book's or already waiting, and fewer than three
     have been accepted tonight. It's then the newest, and replaces only a word for the same thing.
   - Otherwise a whisper stops waiting just when that same slip is kept or corrected.
-  - On each new line that he reads, Dad makes the slip for the oldest whisper that first alters that
+  - On each line that's new tonight, Dad makes the slip for the oldest whisper that first alters that
     line and isn't from another workday, if there is one.
-- **Sleep.** Dad never dozes off before the end unless you let a slip pass that night. A kept slip
-  makes him sleepier. He dozes off just when his sleepiness is full, and stays just when he gets to
-  the end with at least eight tenths of it.
+- **Again.** Whatever Dad takes as `again` never keeps a slip or takes one back, and leaves the
+  whispers waiting. The build checks that he takes `again` and `again!` that way. Other spellings,
+  and that no longer reply counts, are only tested.
+  - On the first line, or while a slip is waiting, he repeats the line with its slip, and nothing
+    changes. Otherwise he goes back just one line, and reads it as agreed unless he dozes off.
+  - Going back makes him just as much sleepier as going on from a line with no slip.
+  - He makes no slip on coming to a line that he has already read tonight, and a kept slip alters no
+    line before the furthest that he has read.
+- **Sleep.** Dad never dozes off before the end unless you let a slip pass or send him back that
+  night. A kept slip makes him sleepier. He dozes off just when his sleepiness is full, and stays just
+  when he gets to the end with at least eight tenths of it.
 - **Work.** His workdays come in turn, and only today's brings a word or a visitor into the story.
 - **Memory.** It decodes to what was encoded. A night starts from what was loaded from the save
   folder, and what's saved there is the agreed version, the count of nights, the endings heard and
@@ -120,9 +142,10 @@ Only tested:
   held word for word to a list. That those agree with the rest of the story was checked by reading.
 - Picking the words out of what you typed, and which words name each skipped or added line.
 - Which aside answers a whisper, including when it "may have to wait", and that a seeded night goes
-  as it would have until Dad makes a whispered slip.
+  as it would have until Dad makes a whispered slip or goes back.
 - That the book's text is the one in test/book.txt, and that `ours` prints the whole agreed story.
-- The wording of Dad's answers and of the hints, the row of z's, and how lines are wrapped.
+- The wording of Dad's answers and of the hints, the row of z's, the asides about his drooping with
+  their lines to go, and how lines are wrapped.
 - That Dad slips more as he tires, that his eye can stray back to the page, and that each ending can
   be reached.
 - Saving the file, and loading that same file, including after a kill, on a full disk and beside a
