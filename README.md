@@ -113,7 +113,7 @@ Proved, for calls that return:
     line and isn't from another workday, if there is one.
 - **Again.** Whatever Dad takes as `again` never keeps a slip or takes one back, and leaves the
   whispers waiting. The build checks that he takes `again` and `again!` that way. Other spellings,
-  and that no longer reply counts, are only tested.
+  and that it has to be the whole reply, are only tested.
   - On the first line, or while a slip is waiting, he repeats the line with its slip, and nothing
     changes. Otherwise he goes back just one line, and reads it as agreed unless he dozes off.
   - Going back makes him just as much sleepier as going on from a line with no slip.
