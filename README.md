@@ -80,57 +80,58 @@ for certain, and you correct it or keep it like any other. Until you do, it goes
 
 ## What's proved, and what's tested
 
-Proved, for calls that return:
-- **Replies.** Enter, or one of the ways to say yes in NOTES.md, lets a line pass and moves Dad on.
-  Nothing else does, not even the end of the input, and nothing else changes the agreed version.
-  Setting aside the capitals and end marks of a phrase such as "Why not?" is only tested.
+The proofs are about how Dad answers a reply, and what he remembers. They don't rule out a crash, and
+two things around them are only tested:
+- That each line you type reaches him, and that his answer is then printed, whole.
+- How he understands what you type: whether it's a correction, a whisper or a request such as
+  `again`, and which words it asks for. The build does check `no`, `again` and each story word, typed
+  alone in lower case, with or without a `!`.
+
+Proved:
+- **Letting a line pass.** Enter, or one of the ways to say yes in NOTES.md, lets a line pass and
+  moves Dad on. Nothing else does, not even the end of the input, and nothing else changes the agreed
+  version. Ignoring the capitals and end marks of a phrase such as "Why not?" is only tested.
 - **Reading.** The opening, and each Enter that doesn't end the night, give Dad's line with his slip
   in it. `think` gives the agreed line.
 - **Kept slips.** A kept slip sets its one word or line in the agreed version, and leaves the others
   alone. The story then has that line just as you heard it, and every earlier line as it was.
-- **The plot.** The scenes are given every agreed word and line. What Mabel pays the guard with,
-  what keeps her warm and which ending she gets all follow from those, and use only what she has.
-  When she cheers the beast up, she doesn't share a snack that she never packed, or that the guard
-  has kept. The rest of the scenes' wording is only tested.
-- **Corrections.** Whatever Dad takes as a correction is judged against the agreed version. A right
-  one removes the slip, wakes him a little unless he's wide awake, and has him read the agreed line.
-  Any other changes nothing.
+- **The plot.** The scenes are given every agreed word and line, apart from a snack or a light that
+  Mabel no longer takes. What she pays the guard with, what keeps her warm and which ending she gets
+  all follow from those, and use only what she has. She doesn't share a snack that she never packed,
+  or that the guard has kept. The rest of the scenes' wording is only tested.
+- **Corrections.** A correction is judged against the agreed version. A right one removes the slip,
+  makes Dad less sleepy unless he's wide awake, and has him read the agreed line. Any other changes
+  nothing.
   - A line that was read as agreed can't be corrected.
-  - A swapped word is corrected exactly when you ask for the agreed word, and for no story word
-    that's neither agreed nor Dad's slip.
+  - A swapped word is corrected exactly when you ask for the agreed word, and any other story word
+    that you ask for is agreed too, or is Dad's slip.
   - A skipped or added line is never taken back if you ask for a story word that isn't agreed.
-    Otherwise "no" always takes it back, and the claims in src/objection.stet list exactly which
-    other key words do.
-  - These rules start from the words that Dad finds in your reply. The build checks that he finds
-    `no` and each story word when it's typed alone, in lower case, with or without a `!`. Finding
-    them in other replies is only tested.
-- **Whispers.** Whatever Dad takes as a whisper leaves the agreed version, his place, his slip and
-  his sleepiness alone. Recognizing a whisper, and which slip it asks for, is only tested.
+    Otherwise a correction with "no" in it always takes it back. The claims in src/objection.stet
+    list which other key words do.
+- **Whispers.** A whisper leaves the agreed version, Dad's place, his slip and his sleepiness alone.
   - It's accepted exactly when it isn't agreed, the book's or already waiting, and fewer than three
     have been accepted tonight. It's then the newest, and replaces only a word for the same thing.
-  - Otherwise a whisper stops waiting just when that same slip is kept or corrected.
-  - On each line that's new tonight, Dad makes the slip for the oldest whisper that first alters that
-    line and isn't from another workday, if there is one.
-- **Again.** Whatever Dad takes as `again` never keeps a slip or takes one back, and leaves the
-  whispers waiting. The build checks that he takes `again` and `again!` that way. Other spellings,
-  and that it has to be the whole reply, are only tested.
-  - On the first line, or while a slip is waiting, he repeats the line with its slip, and nothing
+  - Unless it's replaced, it waits until that same slip is kept or corrected, and no longer.
+  - When Dad begins, or Enter takes him to a line that's new tonight, he makes the slip for the oldest
+    whisper that first matters there and isn't from another workday. A line that he lands on by
+    skipping, or reads in answer to a correction, gets no whispered slip, even if it's new to you.
+- **Again.** `again` never keeps a slip or takes one back, and leaves the whispers waiting.
+  - On the first line, or while a slip is waiting, Dad repeats the line with its slip, and nothing
     changes. Otherwise he goes back just one line, and reads it as agreed unless he dozes off.
   - Going back makes him just as much sleepier as going on from a line with no slip.
-  - He makes no slip on coming to a line that he has already read tonight, and a kept slip alters no
-    line before the furthest that he has read.
+  - Once he has gone back, he makes no slip until he's past the furthest line that he had reached.
 - **Sleep.** Dad never dozes off before the end unless you let a slip pass or send him back that
-  night. A kept slip makes him sleepier. He dozes off just when his sleepiness is full, and stays just
-  when he gets to the end with at least eight tenths of it.
-- **Work.** His workdays come in turn, and only today's brings a word or a visitor into the story.
-- **Memory.** It decodes to what was encoded. A night starts from what was loaded from the save
-  folder, and what's saved there is the agreed version, the count of nights, the endings heard and
-  the waiting whispers, in order. Nothing is printed during a night until those have been saved. The
-  clock plays no part.
-- **An unreadable memory.** Loading gives what was read, decoded. It only gives a first night instead
-  if the system says that nothing is there. If loading fails, the program reports an error and exits
-  with 1. Until it has succeeded, neither playing nor `ours` prints any story, and nothing is saved.
-- **The book.** `book` always prints the same text, which is fixed when the program is built. As a
+  night. A kept slip makes him sleepier. He dozes off exactly when he's ten z's sleepy, and stays
+  exactly when he gets to the end with eight or nine.
+- **Work.** His workdays come in turn, and only today's brings a new word or visitor into the story.
+- **Memory.** A night starts from the memory that was loaded. Before each answer is printed, the game
+  saves any change to the agreed version, the count of nights, the endings heard or the waiting
+  whispers. The save format loses none of that, and the clock plays no part. Finding the save folder
+  and writing the file are only tested.
+- **An unreadable memory.** Dad remembers just what the file says, and only does without it if the
+  system says that nothing is there. If loading fails, the program reports an error and exits with 1.
+  Until it has succeeded, neither playing nor `ours` prints any story, and nothing is saved.
+- **The book.** `book` always gives the same text, which is fixed when the program is built. As a
   command, it never loads Dad's memory.
 
 Only tested:
@@ -140,7 +141,8 @@ Only tested:
   in a line that has one that is, could still be wrong.
 - That no later scene denies what the wagon did. The lines that he gets, and a dragon doesn't, are
   held word for word to a list. That those agree with the rest of the story was checked by reading.
-- Picking the words out of what you typed, and which words name each skipped or added line.
+- Which words name each skipped or added line.
+- How much a correction wakes Dad.
 - Which aside answers a whisper, including when it "may have to wait", and that a seeded night goes
   as it would have until Dad makes a whispered slip or goes back.
 - That the book's text is the one in test/book.txt, and that `ours` prints the whole agreed story.
@@ -148,8 +150,8 @@ Only tested:
   their lines to go, and how lines are wrapped.
 - That Dad slips more as he tires, that his eye can stray back to the page, and that each ending can
   be reached.
-- Saving the file, and loading that same file, including after a kill, on a full disk and beside a
-  second game. That the error for an unreadable memory names memory.json.
+- That tomorrow's game loads the file that tonight's wrote, including after a kill, on a full disk and
+  beside a second game. That the error for an unreadable memory names memory.json.
 
 Checked as the program runs: that a version has only words that Dad knows, each time that one is
 loaded or changed, and that each whisper in his memory is a slip that he knows, and not the book's.
