@@ -39,3 +39,53 @@ README.md or NOTES.md names the gaps behind the first four. Each input starts fr
    slip wrote tonight's version over it.
 6. **A memory.json of just `{}` is played as night 1,** though rule 13 has "Only a missing file means
    a first night". The game never writes one, and it holds nothing to lose.
+
+## 2027-01-08, a second look
+**One bug found.** It loses a kept slip, but needs a game left open while its save folder is replaced.
+
+### The bug: two games can use one save folder, and one loses what the other kept
+The input, with no folder `dad` at the start:
+1. In terminal A, run `tmp/main --save dad --seed 3`, and leave it on the first line.
+2. In terminal B, start afresh: `rm -r dad`, and `tmp/main --save dad --seed 9`. Press Enter, which
+   keeps "moose". `tmp/main --save dad ours` now has the moose.
+3. In A, press Enter 4 times, which keeps "budget", and type `quit`.
+4. In B, type `quit`, and run `tmp/main --save dad ours`.
+
+The right answer: a slip that Dad says is kept is there tomorrow, so one of the games has to say that
+it can't go on, and exit with 1. NOTES.md has "Only one game can use a save folder at a time", and
+SPEC.md has "Tomorrow he remembers your version as the right one".
+
+What it did: both games saved to `dad` while both were running, and exited with 0 and no warning. B,
+the last to finish, said "It's 'moose' now, and not 'mouse'", but `ours` has a mouse. It's the same
+with `mv dad dad.old` for the `rm`, or if A's folder is a link that's then pointed at B's. This is
+close to case 5 above, but here nobody but the game writes a memory.
+
+### What else I tried
+All of it was on the built program, and showed no bug.
+- 600 nights from random versions, with every word and line drawn, and about 2,900 corrections and
+  2,800 kept slips. I checked the z's, the drooping asides, the lines to go, whether he stays, leaves
+  or dozes, and the closing list of changes against a separate model. No row was over 79 columns.
+- The same nights with `think`, `ours`, `book`, `help`, `hints` and chatter between the replies, which
+  changed no ending or memory. Up to its first "again", each matched the build before that ticket.
+- Saves made by three earlier builds, which all carry on. Builds from before whispers refuse a new one.
+- A real terminal: Ctrl-C, Ctrl-D, backspace, arrows, a hang-up, a resize, and stopping and resuming.
+- Extreme seeds, 19 odd folder names, one save folder inside another, and 40 games started at once.
+- Memories with repeated keys, a byte-order mark or a hard link, and closed or full input and output.
+
+### For the owner to decide
+Each input starts from a new save folder.
+1. **"Airmail" forgets that he's afraid of the baboon.** With `--seed 3`, `whisper baboon`,
+   `whisper stamp` and then only Enter, the beast is asked if a baboon helps, and says "Now I'm afraid
+   of two things". Only the dark is posted, and yet "he had nothing left to be afraid of" while he
+   still has the baboon. README.md says that such wording is only tested.
+2. **Words that the game teaches can take back a skip that she wants.** With `--seed 3`,
+   `whisper no scarf` and 8 Enters, each of `yes no scarf!`, `no, keep it`, `wait, again` and
+   `ok what happens next` brings the scarf back. This is the gap in case 1 above.
+3. **Some plain objections to an added line get "Mm-hm." and "Press Enter to listen",** which keeps
+   the slip. With `--seed 3`, `whisper linda` and 12 Enters, that's so for `Linda from Accounts?!`,
+   `go home Linda` and `leave her out`, though `Linda!` sends her home.
+4. **An ending that she has heard doesn't count if Dad dozes off after it.** With `--seed 1` and only
+   Enter, she hears how the beast is cured in "All Clear", but no ending is saved. Of my 205 nights
+   on which he dozed off, 150 had got past that scene.
+5. **A child who corrected every slip is told "you had better correct him a little more"** if "again"
+   sends him to sleep. One of the ticket's own cases has this, so it may be meant.
