@@ -194,6 +194,31 @@ test "a second game is turned away, but both versions can still be read" with sc
   })
 }
 
+fn start_on_the_first_line(arguments: Str) -> HostProcess {
+  game = start_command(arguments)
+  expect becomes_true(1m, () => game.stdout().contains("Once upon a time"))
+  game
+}
+
+test "a game whose folder was deleted doesn't save over the next game's moose" with scenarios {
+  at_home(() => {
+    first = start_on_the_first_line("--save dad --seed 3")
+    main_host().run_function(() => io.remove_tree("dad"))
+    second = start_on_the_first_line("--save dad --seed 9")
+    second.type_text("\n")
+    expect becomes_true(1m, () => second.stdout().contains("She lived"))
+
+    first.type_text("\n\n\n\nquit\n")
+    expect first.wait_for_exit(1m) == 1
+    expect first.stdout().ends_with("(He said 'budget'. It's supposed to be 'moon'.)\n")
+    expect first.stderr().contains("memory.json")
+
+    second.type_text("quit\n")
+    expect second.wait_for_exit(1m) == 0 and second.stdout().contains("It's 'moose' now")
+    expect run_command("--save dad ours").stdout.contains("brave moose")
+  })
+}
+
 test "two games that start at once are two nights" with scenarios {
   at_home(
     () => check_concurrent(
