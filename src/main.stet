@@ -1,4 +1,5 @@
 import cli
+import file_changes
 import io
 import random
 import settings
@@ -24,6 +25,10 @@ data AlreadyReading {}
 
 // Nothing is written but Dad's memory, and the folder and the lock that it needs.
 claim never uses files except [files.read, io.make_folders, io.lock, memory.save]
+
+// Nothing is saved without checking what's there.
+claim never uses files
+  except [files.read, io.make_folders, io.lock, file_changes.Snapshot.replace_if_unchanged]
 
 fn Options.folder(self) -> Path {
   @save?.path()

@@ -365,6 +365,99 @@ test "a save folder that's a broken link counts as missing" with scenarios {
   })
 }
 
+const backup = `{"nights":40,"agreed":{"swapped":[["hero","grouse"]],"told":[]},"endings":[]}`
+
+// What somebody else may do to the memory while a game is open.
+type Meddling =
+  | restore_backup
+  | change_one_byte
+  | damage
+  | delete
+  | delete_folder
+  | move_folder
+  | relink_folder
+  | put_file_for_folder
+  | obstruct(Obstacle)
+
+const meddlings: List<Meddling> = [
+  Meddling.restore_backup,
+  :change_one_byte,
+  :damage,
+  :delete,
+  :delete_folder,
+  :move_folder,
+  :relink_folder,
+  :put_file_for_folder,
+] + Obstacle.all.map(obstacle => Meddling.obstruct(obstacle))
+
+fn Meddling.happen(self) {
+  saved = read_file(save_file) else panic("the game has saved")
+  match self {
+    :restore_backup => write_file(save_file, backup)
+    :change_one_byte => write_file(save_file, saved.replace(`"nights":1`, `"nights":2`))
+    :damage => write_file(save_file, saved[..saved.size - 1])
+    :delete => main_host().run_function(() => io.remove(save_file))
+    :delete_folder => main_host().run_function(() => io.remove_tree("state/bedtime"))
+    :move_folder => main_host().run_function(() => io.rename("state/bedtime", "state/moved"))
+    :relink_folder => {
+      Meddling.move_folder.happen()
+      write_file("state/other/memory.json", backup)
+      main_host().run_function(() => file_details.make_symlink("other", "state/bedtime"))
+    }
+    :put_file_for_folder => {
+      Meddling.delete_folder.happen()
+      write_file("state/bedtime", backup)
+    }
+    :obstruct(obstacle) => {
+      Meddling.delete.happen()
+      obstacle.set_up()
+    }
+  }
+}
+
+// Starts a first night, and waits until Dad has answered all that's typed.
+fn start_and_type(arguments: Str, typed: Str) -> HostProcess {
+  game = start_command(arguments)
+  game.type_text("{typed}think\n")
+  expect becomes_true(1m, () => game.stdout().contains("(It goes: "))
+  game
+}
+
+test "whatever was done to the memory, a game with something to save stops and leaves it alone"
+    with scenarios {
+  meddling = each(meddlings)
+  (arguments, typed, reply): (Text, Text, Text) = each(
+    (wagon_night, "\n".repeat(5), ""),                          // A kept slip.
+    (wagon_night, past_the_wagon, "whisper pug"),               // A new whisper.
+    ("--seed 1", "whisper wagon" + "\n".repeat(6), "dragon!"),  // A whisper that's used up.
+    ("--seed 8", up_to_goodnight, ""),                          // An ending.
+  )
+  at_home(() => {
+    game = start_and_type(arguments, typed)
+    heard = game.stdout()
+    meddling.happen()
+    disk_before = main_host().edit_disk(disk => (disk.files, disk.folders))
+
+    game.type_text("{reply}\nquit\n")
+    expect game.wait_for_exit(1m) == 1
+    expect game.stdout() == heard and game.stderr().contains("memory.json")
+    expect main_host().edit_disk(disk => (disk.files, disk.folders)) == disk_before
+  })
+}
+
+test "a game with nothing more to save leaves somebody else's memory alone" with scenarios {
+  meddling = each(meddlings)
+  at_home(() => {
+    game = start_and_type(wagon_night, past_the_wagon)
+    meddling.happen()
+    disk_before = main_host().edit_disk(disk => (disk.files, disk.folders))
+
+    game.type_text("no!\nagain\n\nquit\n")
+    expect game.wait_for_exit(1m) == 0
+    expect main_host().edit_disk(disk => (disk.files, disk.folders)) == disk_before
+  })
+}
+
 // Plays a night and quits. Returns what was printed from the story's first line until then.
 fn story_heard(seed: Int, typed: Str) -> Text {
   run = run_command("--seed {seed}", input: "{typed}quit\n")
