@@ -33,6 +33,7 @@
     until it's kept, corrected or replaced.
 16. Saying "again" never keeps a slip, and never takes one back.
 17. If I let no slip pass and never send him back, Dad always gets to the end.
+18. A game never saves over a memory that differs from the one that it last loaded or saved.
 
 ## Other rules
 - Dad makes at most one slip in a line, and rereads a corrected line without another.
@@ -61,7 +62,13 @@
   chin. She has no teeth, but if the brushing is skipped, she still "hadn't brushed her teeth".
 - Dad has four kinds of workday, in turn. Only today's can bring something new into the story.
 - A night counts as soon as Dad begins, even if the game is stopped before any reply.
-- Only one game can use a save folder at a time. `ours` and `book` work meanwhile.
+- A second game is turned away from a save folder that's in use. `ours` and `book` work meanwhile.
+  If the folder is deleted, moved or relinked, a second game can start at its name.
+- A game that has something to save stops if memory.json has changed since it last loaded or saved
+  it, or is gone or unreadable. It leaves the file as it finds it, prints no answer to that reply,
+  names memory.json on standard error and exits with 1. With nothing more to save, it doesn't notice.
+- memory.json has changed if any byte has, even a space. An exact copy counts as the same memory, so
+  if two games last saw the same one, the first to save goes on and the other stops.
 - If the memory can't be read or saved, the program says so and exits with 1, and the file stays as
   it was. `book` never reads it. A memory.json that's a broken link is unreadable, and not missing.
 - A save folder that's itself a broken link counts as missing, so `ours` prints the book. Playing

@@ -39,7 +39,8 @@ stays with you. The story has eight endings, which depend on the slips that you 
 
 Dad's memory is in `$XDG_STATE_HOME/bedtime`, or else `%LOCALAPPDATA%\bedtime` or
 `~/.local/state/bedtime`. To start afresh, name another folder with `--save FOLDER`. `--seed N` makes
-a night repeatable.
+a night repeatable. If you replace or remove the memory during a game, that game stops with an error
+when it next has something to save, and leaves the file as it finds it.
 
 ## Again!
 
@@ -128,6 +129,11 @@ Proved:
   saves any change to the agreed version, the count of nights, the endings heard or the waiting
   whispers. The save format loses none of that, and the clock plays no part. Finding the save folder
   and writing the file are only tested.
+- **Somebody else's memory.** Every save asks Stet's library to replace the file only if it still has
+  the bytes that this game last saved, or else loaded, or is still missing on a first night. No answer
+  is printed until that has succeeded. The library's check is only tested, and it can't see another
+  program's write in the instant between the check and the replacement. Two games take turns, so
+  that can't happen between them.
 - **An unreadable memory.** Dad remembers just what the file says, and only does without it if the
   system says that nothing is there. If loading fails, the program reports an error and exits with 1.
   Until it has succeeded, neither playing nor `ours` prints any story, and nothing is saved.
@@ -151,7 +157,8 @@ Only tested:
 - That Dad slips more as he tires, that his eye can stray back to the page, and that each ending can
   be reached.
 - That tomorrow's game loads the file that tonight's wrote, including after a kill, on a full disk and
-  beside a second game. That the error for an unreadable memory names memory.json.
+  beside a second game. That a game exits with 1 if its memory was changed or removed, and that the
+  error names memory.json, as it does for an unreadable one.
 
 Checked as the program runs: that a version has only words that Dad knows, each time that one is
 loaded or changed, and that each whisper in his memory is a slip that he knows, and not the book's.

@@ -1,5 +1,5 @@
 import cli
-import file_changes
+import file_changes { Snapshot }
 import io
 import random
 import settings
@@ -27,8 +27,7 @@ data AlreadyReading {}
 claim never uses files except [files.read, io.make_folders, io.lock, memory.save]
 
 // Nothing is saved without checking what's there.
-claim never uses files
-  except [files.read, io.make_folders, io.lock, file_changes.Snapshot.replace_if_unchanged]
+claim never uses files except [files.read, io.make_folders, io.lock, Snapshot.replace_if_unchanged]
 
 fn Options.folder(self) -> Path {
   @save?.path()
@@ -41,15 +40,23 @@ fn Options.folder(self) -> Path {
 fn play(folder: Path, seed: Int) {
   // Tonight starts from the memory in this folder, and only the bedroom's memory is saved there.
   claim before Bedroom.new(remembered, _) {
-    last memory.load(from) returned loaded and from == folder and identical(loaded, remembered)
+    last memory.load(from) returned loaded
+      and from == folder
+      and identical(loaded.memory, remembered)
   }
 
-  claim before memory.save(to, remembered) {
+  claim before memory.save(to, remembered, _) {
     to == folder and last Bedroom.memory returned latest and identical(latest, remembered)
   }
 
   // A memory that couldn't be loaded is never saved over.
-  claim before memory.save(to, _) { last memory.load(from) returned _ and from == to }
+  claim before memory.save(to, _, _) { last memory.load(from) returned _ and from == to }
+
+  // A save only replaces what this game last saved, or else what it loaded.
+  claim before memory.save(_, _, over) {
+    (last memory.save returned stored and identical(over, stored))
+      or (memory.save never called and last memory.load returned loaded and identical(over, loaded))
+  }
 
   // Dad only responds to a line that was typed, so the end of the input can't pass for Enter.
   claim before Bedroom.respond(_, typed) {
@@ -59,7 +66,9 @@ fn play(folder: Path, seed: Int) {
   // Nothing is printed until the night so far has been saved, so it's remembered however the run
   // ends.
   claim before io.write_stdout(_) {
-    last Bedroom.memory returned latest and last memory.save(_, kept) returned _ and latest == kept
+    last Bedroom.memory returned latest
+      and last memory.save(_, kept, _) returned _
+      and latest == kept
   }
 
   claim before io.write_stdout(_) {
@@ -67,18 +76,20 @@ fn play(folder: Path, seed: Int) {
   }
 
   // Tomorrow is the next run, so the time can't matter.
-  claim never uses Clock except [io.lock]
+  claim never uses Clock except [io.lock, Snapshot.replace_if_unchanged]
 
-  // The lock lasts all night, or two games would each save over what the other had agreed.
+  // The lock lasts all night, so that a second game is turned away before it can stop this one.
   io.make_folders(folder)
   _lock = io.lock("{folder}/", 0s) catch io.Error { reason: :busy, .. } { fail AlreadyReading {} }
 
-  var room = Bedroom(memory.load(folder), random.new(seed)), input = io.stdin()
-  var saved = room.memory()
-  memory.save(folder, saved)
+  var saved = memory.load(folder)
+  var room = Bedroom(saved.memory, random.new(seed)), input = io.stdin()
+  saved = memory.save(folder, room.memory(), over: saved)
   io.write_stdout(room.opening())
   while not room.is_over() {
-    invariant last memory.save(_, kept) returned _ and identical(kept, saved)
+    invariant last memory.save(_, kept, _) returned stored
+      and identical(stored, saved)
+      and identical(kept, saved.memory)
 
     reply = if input.read_line() is some(line) {
       room.respond(line.utf8_lossy())
@@ -87,10 +98,7 @@ fn play(folder: Path, seed: Int) {
     }
 
     latest = room.memory()
-    if latest != saved {
-      saved = latest
-      memory.save(folder, saved)
-    }
+    if latest != saved.memory { saved = memory.save(folder, latest, over: saved) }
 
     io.write_stdout(reply)
   }
@@ -107,7 +115,7 @@ fn run(options: Options) {
 
   match options.command {
     :play => play(options.folder(), options.seed else Random.below(Int.max_value()))
-    :ours => io.write_stdout(layout.whole_story(memory.load(options.folder()).agreed))
+    :ours => io.write_stdout(layout.whole_story(memory.load(options.folder()).memory.agreed))
     :book => io.write_stdout(layout.book)
   }
 }

@@ -1,5 +1,6 @@
 // These tests run the real main on a simulated machine.
 import file_details
+import sim
 import server/scenarios {
   CommandResult, HostProcess, becomes_true, check_concurrent, main_host, read_file, run_command,
   start_command, write_file,
@@ -455,6 +456,73 @@ test "a game with nothing more to save leaves somebody else's memory alone" with
     game.type_text("no!\nagain\n\nquit\n")
     expect game.wait_for_exit(1m) == 0
     expect main_host().edit_disk(disk => (disk.files, disk.folders)) == disk_before
+  })
+}
+
+test "of two games that last saw the same memory, only the first to save goes on" with scenarios {
+  operation = each(1..=30)
+  at_home(() => {
+    first = start_on_the_first_line("--seed 3")
+    Meddling.delete_folder.happen()
+    second = start_on_the_first_line("--seed 3")
+
+    // The second game gets its whisper at each point of the first one's save, or else after it.
+    (_, during) = sim.pause_at_file_operation(
+      operation,
+      1m,
+      () => whisper_and_quit(first, "pug"),
+      _ => whisper_and_quit(second, "lamb"),
+    )
+    if operation == 30 { expect during is none }  // So no operation was left out.
+    if during is none { _ = whisper_and_quit(second, "lamb") }
+
+    codes = (first.wait_for_exit(1m), second.wait_for_exit(1m))
+    expect codes is (some(0), some(1)) | (some(1), some(0))
+    kept = if codes.0 == 0 { "pug" } else { "lamb" }
+    expect run_command("", input: "whisper\n").stdout.contains("(In Dad's ear: {kept}.)")
+  })
+}
+
+fn whisper_and_quit(game: HostProcess, word: Str) -> Int? {
+  game.type_text("whisper {word}\nquit\n")
+  game.wait_for_exit(1s)
+}
+
+// What becomes of a backup that's restored just before this file operation of a starting game.
+fn fate_of_backup(operation: Int) -> Text? {
+  (game, restore) = sim.pause_at_file_operation(
+    operation,
+    1m,
+    () => run_command(wagon_night),
+    _ => write_file(save_file, backup),
+  )
+  if restore is none { return none }
+
+  match (game.exit_code, read_file(save_file) == backup) {
+    (0, false) if game.stdout.contains("night 41") => "is played"
+    (1, true) if game.stdout == "" and game.stderr.contains("memory.json") => "stops the game"
+    (0, false) => "is lost"
+    (0, true) => "comes after the save"
+    else => panic("the game ended in some other way")
+  }
+}
+
+test "a backup that's restored as a game starts is only lost in the instant before the rename"
+    with scenarios {
+  is_first_night = each(true, false)
+  at_home(() => {
+    var fates = List<Text>()
+    loop {
+      main_host().run_function(() => io.remove_tree("state"))
+      if not is_first_night { save_two_nights(wagon_and_ramp) }
+      fate = fate_of_backup(fates.size + 1) else break
+      fates.push(fate)
+    }
+
+    // The system can't check a file and replace it in one step (stet doc io.update).
+    expect fates.count(fate => fate == "is lost") <= 5
+    fates.dedup()
+    expect fates == ["is played", "stops the game", "is lost", "comes after the save"]
   })
 }
 

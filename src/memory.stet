@@ -1,4 +1,5 @@
 // What Dad remembers from one night to the next.
+import file_changes { Snapshot }
 import io
 import json { Json }
 import ./story/plot { Ending }
@@ -26,13 +27,19 @@ pub fn reads_back(memory: Memory) -> Bool {
 
 pub data Unreadable { reason: json.Error }
 
-pub fn load(folder: Path) -> Memory {
+// A memory that was loaded or saved, and what the file held then.
+pub type Stored { pub readonly memory: Memory, file: Snapshot }
+
+pub fn load(folder: Path) -> Stored {
   // Dad remembers just what was read. He only starts afresh if there was nothing there to read.
   claim if succeeds {
-    (last io.read returned bytes and identical(result, json.decode_saved<Memory>(bytes)))
+    (last io.read returned bytes
+        and identical(result.memory, json.decode_saved<Memory>(bytes))
+        and result.file.bytes == bytes)
       or (io.exists returned false
         and io.read failed io.Error { reason: :missing, .. }
-        and result == Memory {})
+        and result.memory == Memory {}
+        and result.file.bytes is none)
   }
 
   // A broken link is there, though it reads as missing. Looking before the read keeps a first save
@@ -40,7 +47,10 @@ pub fn load(folder: Path) -> Memory {
   file: Path = "{folder}/memory.json"
   is_there = io.exists(file)
   saved = io.read(file) catch problem {
-    if problem.reason is :missing and not is_there { return Memory {} }
+    if problem.reason is :missing and not is_there {
+      return Stored { memory: Memory {}, file: Snapshot { bytes: none } }
+    }
+
     fail problem
   }
 
@@ -49,7 +59,22 @@ pub fn load(folder: Path) -> Memory {
     fail Unreadable { reason: json.Error { path: "", reason: "the count of nights is too large" } }
   }
 
-  memory
+  Stored { memory, file: Snapshot { bytes: saved } }
 }
 
-pub fn save(folder: Path, memory: Memory) { io.save("{folder}/memory.json", json.encode(memory)) }
+// Fails, and writes nothing, unless the file is still as it was when `over` was loaded or saved.
+pub fn save(folder: Path, memory: Memory, over: Stored) -> Stored {
+  claim before Snapshot.replace_if_unchanged(expected, _, bytes) {
+    expected == over.file and bytes == json.encode(memory).bytes
+  }
+
+  claim if succeeds {
+    identical(result.memory, memory)
+      and last Snapshot.replace_if_unchanged(_, _, bytes) returned _
+      and result.file.bytes == bytes
+  }
+
+  bytes = json.encode(memory).into_bytes()
+  over.file.replace_if_unchanged("{folder}/memory.json", bytes)
+  Stored { memory, file: Snapshot { bytes } }
+}

@@ -45,3 +45,23 @@ grep -q 'he begins to snore' tonight
 yes again | head -n 10000 | "$PROGRAM" --save back --seed 3 > tonight
 test "$(grep -c '^Dad z\.* *Once upon a time' tonight)" = 10001
 "$PROGRAM" --save back ours | cmp - book
+
+# A game stops, unanswered, if its folder is replaced by another game's before it keeps a slip.
+mkfifo replies
+for replace in 'rm -r den' 'mv den den.old' 'mv den den.older; mkdir other; ln -s other den'; do
+  rm -rf den first
+  "$PROGRAM" --save den --seed 3 < replies > first 2> complaint &
+  game=$!
+  exec 3> replies
+  until grep -qs 'Once upon a time' first; do kill -0 "$game"; sleep 0.1; done
+  sh -c "$replace"
+  echo | "$PROGRAM" --save den --seed 9 > second
+  printf '\n\n\n\n' >&3
+  exec 3>&-
+  status=0
+  wait "$game" || status=$?
+  test "$status" = 1
+  grep -q memory.json complaint
+  tail -n 1 first | grep -q "He said 'budget'"
+  "$PROGRAM" --save den ours | grep -q 'brave moose'
+done
