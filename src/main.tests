@@ -685,6 +685,34 @@ test "whispers leave a skip waiting, and only bring in today's visitor" with sce
   })
 }
 
+test "after 'leave her out', I'm told that Enter would let Linda pass" with scenarios {
+  at_home(() => {
+    expect story_heard(3, "whisper linda" + "\n".repeat(13) + "leave her out\nno!\n").ends_with("""
+          (There isn't supposed to be a bit about Linda from Accounts.)
+      Dad zzz.......  'Mm-hm.'
+          (Enter lets it pass. To object, say 'no!' or the right word. Or type help.)
+      Dad zzz.......  'What's Linda from Accounts doing here? Sorry. Go home.'
+      Dad zzz.......  High up on the tallest tree sat a wise old owl.
+      """)
+    expect run_command("").stdout.contains("night 2\n\nPress Enter to listen, or type help.\n")
+  })
+}
+
+test "with hints off, the aside after 'Mm-hm.' doesn't give a slip away" with scenarios {
+  at_home(() => {
+    expect story_heard(9, "hints\nI love you Dad\nmouse!\nI love you Dad\n").ends_with("""
+          (Hints are off.)
+      Dad z.........  Once upon a time there was a small, brave moose called Mabel.
+      Dad z.........  'Mm-hm.'
+          (Enter lets it pass. To object, say 'no!' or the right word. Or type help.)
+      Dad z.........  'Mm? Yes, mouse. That's what I said.'
+      Dad z.........  Once upon a time there was a small, brave mouse called Mabel.
+      Dad z.........  'Mm-hm.'
+          (Enter lets it pass. To object, say 'no!' or the right word. Or type help.)
+      """)
+  })
+}
+
 test "on the first line Dad only repeats himself, and 'not again!' is an objection" with scenarios {
   at_home(() => {
     expect story_heard(3, "again\nAgain.\nnot again!\n") == """
