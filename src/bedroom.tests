@@ -237,6 +237,27 @@ test "on any slip, Enter keeps it, and 'no!' or the right word takes it back" (s
   }
 }
 
+const after_mm_hm =
+  "    (Enter lets it pass. To object, say 'no!' or the right word. Or type help.)\n"
+
+test "on any line, an answer only offers Enter as letting it pass, and 'Mm-hm.' gives nothing away" (
+  seed: Int,
+  noise: Text,
+) {
+  replies: List<Text> = ["I love you", "leave her out", "skip it", "no!", "flagon", "ok?", noise]
+  for room in moments_of_a_night(seed) {
+    expect room.effect_of("I love you").0.contains("'Mm-hm.'")
+    for typed in replies {
+      answer = room.effect_of(typed).0
+      for line in answer.lines() {
+        if line.contains("Enter") { expect line.contains("it pass") }
+      }
+
+      if answer.contains("Mm-hm") { expect answer == room.dad("'Mm-hm.'") + after_mm_hm }
+    }
+  }
+}
+
 fn story_words_in(text: Str) -> Set<Text> {
   Set.of(objection.words_of(text).filter(word => words.role_of(word) is not none))
 }
