@@ -51,6 +51,8 @@
   line, gets "Mm-hm." on a skipped one, where the slip goes on waiting, and elsewhere is like "no!".
   These four count only as the whole reply, in any capitals, with any of `.`, `!` and `?` at the end,
   and with a straight, curly or missing apostrophe.
+- Every "Mm-hm." has the same aside, slip or no slip, so that it gives nothing away: "Enter lets it
+  pass. To object, say 'no!' or the right word. Or type help."
 - Dad hears a word whatever marks touch it, and "…" counts as "...". A story word straight after
   "not" or "isn't a" isn't asked for, unless a pause such as a comma or a dash comes between.
 - An added line is taken back by any reply that has "no", "nope", "wrong", or both "made" and "up",

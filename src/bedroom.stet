@@ -345,7 +345,8 @@ fn Bedroom.object(edit self, objection: Objection) -> Text {
     }
     :unclear => @dad("'Mm? How does it go, then?'") + aside("Tell him, or think, or let it pass.")
     :no_slip => @dad("'That IS how it goes. I could read it in my sleep.'")
-    :chatter => @dad("'Mm-hm.'") + aside("Press Enter to listen, or type help.")
+    :chatter => @dad("'Mm-hm.'")
+      + aside("Enter lets it pass. To object, say 'no!' or the right word. Or type help.")
   }
 }
 

@@ -135,7 +135,7 @@ test "'skip it' leaves a skipped line waiting" {
   var room = after_listening(Memory {}, 1, 7)
   expect room.respond("skip it") == """
     Dad zz........  'Mm-hm.'
-        (Press Enter to listen, or type help.)
+        (Enter lets it pass. To object, say 'no!' or the right word. Or type help.)
 
     """
   expect room.respond("What happens next?")
