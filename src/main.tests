@@ -97,6 +97,25 @@ test "the wagon who rutted the lawn only has to take off his brake" with scenari
   })
 }
 
+test "posting his fear leaves the beast with one more, if he has the baboon" with scenarios {
+  with_baboon = """
+    It's there to this day, so he had only one thing left to be afraid of, and he
+      gladly gave back the baboon.
+    """
+  with_spoon = """
+    It's there to this day, so he had nothing left to be afraid of, and he gladly
+      gave back the spoon.
+    """
+  (swapped, outcome): (Text, Text) = each(
+    (`["prize","baboon"],["light","stamp"],["fear","shark"]`, with_baboon),
+    (`["prize","spoon"],["light","stamp"]`, with_spoon),
+  )
+  at_home(() => {
+    save_two_nights(swapped)
+    expect run_command("ours").stdout.contains("posted it to Australia.\n  {outcome}\n")
+  })
+}
+
 test "a seeded night has its usual slips on the way to 'Downhill All the Way'" with scenarios {
   corrections: List<(Int, Text)> = [
     (5, "wagon!"),
