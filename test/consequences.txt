@@ -131,6 +131,8 @@ refund: go through his HOARD, four pounds twenty
 -refund lamp/laptop -dark: shone her LIGHT, under the HOARD, no FEAR anywhere
 -refund lamb: gave him her LIGHT, think about the FEAR
 -refund stamp: licked her LIGHT, stuck it on the FEAR, australia, there to this day
+-refund stamp baboon: only one thing left to be afraid of
+-refund stamp -baboon: nothing left to be afraid of
 -refund ramp wagon: laid her LIGHT, rolled down the PEAK, any FEAR could follow
 helpless bus: put him on the rail replacement bus, FEAR could never find him
 helpless -bus: against the FEAR, home to her HOME, squash

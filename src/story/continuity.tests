@@ -1,7 +1,7 @@
 // Holds the story's text, in many versions, to the list in test/consequences.txt.
 import random
 import /src/helpers { any_version }
-import /src/version { Passage, Version }
+import /src/version { Passage, Version, all_changes }
 import /src/words { Role, vocabulary }
 import ./plot { Plot }
 import ./story { tell }
@@ -175,4 +175,36 @@ test "what's told of a wagon, and not of a dragon, is just his own lines" (seed:
   }
 
   expect his_own.join("\n") == wagons_own_lines(ours).join("\n")
+}
+
+const words_of_fear: List<Text> = [
+  "afraid", "fear", "fears", "fright", "frightened", "scared", "terrified", "brave",
+]
+
+// These have been read against "Now I'm afraid of two things". A new one has to agree with that
+// too.
+const lines_that_allow_for_the_baboon: List<Text> = [
+  "The snake said that everybody is afraid of something, and usually it's him.",
+  "Then Mabel had an idea. She gave him her lamb, who was too young to be afraid of anything.",
+  "It's there to this day, so he had only one thing left to be afraid of, "
+    + "and he gladly gave back the baboon.",
+  "It was such a squash that there was no room to be frightened, "
+    + "and he gladly gave back the baboon.",
+]
+
+test "once he's afraid of the baboon, each later line about being afraid allows for it" (
+  seed: Int,
+) {
+  drawn = shuffled_version(seed).after(:swap(:prize, "baboon"))
+  for change in all_changes {
+    if change is :swap(:prize, _) { continue }
+    lines = tell(drawn.after(change))
+    confession = lines.find_where(line => line.contains("afraid of two things"))
+      else panic("he always says so")
+    for line in lines[confession + 1..] {
+      if words_in(line.lower_ascii()).any(word => words_of_fear.has(word)) {
+        expect lines_that_allow_for_the_baboon.has(line)
+      }
+    }
+  }
 }
