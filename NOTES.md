@@ -34,6 +34,7 @@
 16. Saying "again" never keeps a slip, and never takes one back.
 17. If I let no slip pass and never send him back, Dad always gets to the end.
 18. A game never saves over a memory that differs from the one that it last loaded or saved.
+19. No later scene forgets that the beast is afraid of the baboon.
 
 ## Other rules
 - Dad makes at most one slip in a line, and rereads a corrected line without another.
@@ -62,6 +63,7 @@
   comes back, and Dad insists on the rake meanwhile.
 - Only a moose's nose fits into her home. A grouse has a beak wherever the others have a nose or a
   chin. She has no teeth, but if the brushing is skipped, she still "hadn't brushed her teeth".
+- With the baboon, "Airmail" leaves the beast "only one thing left to be afraid of", whatever his fear.
 - Dad has four kinds of workday, in turn. Only today's can bring something new into the story.
 - A night counts as soon as Dad begins, even if the game is stopped before any reply.
 - A second game is turned away from a save folder that's in use. `ours` and `book` work meanwhile.

@@ -147,6 +147,8 @@ Only tested:
   in a line that has one that is, could still be wrong.
 - That no later scene denies what the wagon did. The lines that he gets, and a dragon doesn't, are
   held word for word to a list. That those agree with the rest of the story was checked by reading.
+- That no later scene forgets that the beast is afraid of the baboon. The lines that go on to speak of
+  being afraid are held to a list in the same way.
 - Which words name each skipped or added line.
 - How much a correction wakes Dad.
 - Which aside answers a whisper, including when it "may have to wait", and that a seeded night goes

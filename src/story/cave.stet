@@ -93,6 +93,7 @@ pub fn cheering_him_up(plot: Plot, edit lines: List<Text>) {
 pub fn curing_his_fear(plot: Plot, edit lines: List<Text>) {
   Plot { home, prize, peak, hoard, fear, .. } = plot
   light = if plot.light is some(:laptop) { "laptop" } else { "lamp" }
+  fears_left = if prize is :baboon { "only one thing" } else { "nothing" }
   (idea, outcome) = match plot.ending() {
     :night_light => (
       "She set her {light} on top of the {hoard}, where it would glow all night.",
@@ -108,7 +109,7 @@ pub fn curing_his_fear(plot: Plot, edit lines: List<Text>) {
     )
     :airmail => (
       "She licked her stamp, stuck it on the {fear}, and posted it to Australia.",
-      "It's there to this day, so he had nothing left to be afraid of",
+      "It's there to this day, so he had {fears_left} left to be afraid of",
     )
     :downhill => (
       "She laid her ramp on the doorstep, climbed aboard, and told him to take off his brake.",
