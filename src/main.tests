@@ -884,9 +884,32 @@ test "a child who overdoes it sends Dad to sleep" with scenarios {
       Dad zzzzzzzzzz  'And then... the... mmf.'
 
       The book lands on Dad's face, and he begins to snore. He never got to 'The
-      end'. Tomorrow you had better correct him a little more.
+      end'. Tomorrow you had better not send him back so often.
 
       The story goes just as it did before.
+
+      """)
+  })
+}
+
+test "only a slip that was let pass tonight has me told to correct him more" with scenarios {
+  (earlier_slips, first_reply, advice): (Text, Text, Text) = each(
+    (`["beast","wagon"]`, "mouse!\n", "not send him back so often"),
+    ("", "", "correct him a little more"),
+  )
+  at_home(() => {
+    if earlier_slips != "" {
+      agreed = `{"swapped":[` + earlier_slips + `],"told":[]}`
+      write_file(save_file, `{"nights":4,"agreed":` + agreed + `,"endings":[]}`)
+    }
+
+    tonight = run_command("--seed 9", input: "{first_reply}\nboot!\n" + "again\n\n".repeat(27))
+    expect tonight.exit_code == 0
+    expect tonight.stdout.contains("""
+      Dad zzzzzzzzzz  'And then... the... mmf.'
+
+      The book lands on Dad's face, and he begins to snore. He never got to 'The
+      end'. Tomorrow you had better {advice}.
 
       """)
   })
