@@ -582,3 +582,27 @@ test "an 'again' that Dad can't go back for makes no difference to the night" (s
     expect printed == quiet.respond("") and room.memory() == quiet.memory()
   }
 }
+
+test "however Dad is sent to sleep, the advice goes by whether a slip was let pass tonight" (
+  seed: Int,
+) {
+  slips_to_keep = each(0, 1, 3)
+  var rng = random.new(seed), kept = 0, last = ""
+  var room =
+    Bedroom(Memory { nights: seed.floor_mod(4), agreed: any_version(seed) }, random.new(seed))
+  while not room.is_over() {
+    if room.night.slip is none {
+      goes_back = room.night.lines_left() <= 2 or rng.below(3) == 0
+      last = room.respond(if goes_back { "again" } else { "" })
+    } else if kept < slips_to_keep and room.night.lines_left() > 2 and rng.below(2) == 0 {
+      kept += 1
+      last = room.respond("")
+    } else {
+      _ = room.respond(room.night.agreed_line())
+    }
+  }
+
+  advice = if kept > 0 { "correct him a little more" } else { "not send him back so often" }
+  expect last.replace("\n", " ").contains("'The end'. Tomorrow you had better {advice}.  ")
+  expect last.contains("correct him") == (kept > 0)
+}
