@@ -35,6 +35,7 @@
 17. If I let no slip pass and never send him back, Dad always gets to the end.
 18. A game never saves over a memory that differs from the one that it last loaded or saved.
 19. No later scene forgets that the beast is afraid of the baboon.
+20. I'm only told to correct Dad more if I let a slip pass that night.
 
 ## Other rules
 - Dad makes at most one slip in a line, and rereads a corrected line without another.
@@ -46,6 +47,8 @@
   so they have no slips, and a whisper for one of them waits for another night.
 - "again" counts only as the whole reply, in any capitals, and with any `.` or `!`, but not `?`. One
   that only has him repeat the line doesn't count as sending him back.
+- If Dad dozes off and no slip was let pass tonight, the farewell ends "Tomorrow you had better not
+  send him back so often." If any was, it says to correct him more, however often he was sent back.
 - With the same seed, "again" makes no difference to a night until Dad first goes back.
 - "y", "yes", "ok", "okay", "go on", "keep" and "keep it" count as Enter. "goodnight" quits.
 - "I don't mind", "why not" and "what happens next" count as Enter too. "skip it" takes back an added

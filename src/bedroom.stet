@@ -206,6 +206,9 @@ pub fn Bedroom.respond(edit self, typed: Str) -> Text {
     == (old @night.has_gone_back or (understand(typed) is :again and @night.at < old @night.at))
   claim @night.has_kept_a_slip or @night.has_gone_back or @night.outcome != :dozed_off
 
+  // The farewell goes by whether a slip was let pass tonight.
+  claim every patter.farewell(_, has_kept) returned _ { has_kept == @night.has_kept_a_slip }
+
   // A correction is judged against the agreed version. If it's right, Dad drops the slip, wakes a
   // little, and reads the agreed line. If it isn't, nothing changes.
   claim if understand(typed) is :object {
@@ -382,7 +385,8 @@ fn Bedroom.what_changed(self) -> Text {
 }
 
 fn Bedroom.closing(self, outcome: Outcome) -> Text {
-  var text = "\n" + paragraph("", patter.farewell(outcome).replace("\n", " ")) + @what_changed()
+  farewell = patter.farewell(outcome, @night.has_kept_a_slip)
+  var text = "\n" + paragraph("", farewell.replace("\n", " ")) + @what_changed()
   if outcome is :dozed_off { return text }
 
   heard = @memory().endings

@@ -31,7 +31,7 @@ pub type Night {
   pub readonly furthest: Size = 0,  // The furthest line that he has come to tonight.
   pub readonly sleepiness: Sleepiness = sleepiness_at_start,
   pub readonly outcome: Outcome? = none,
-  pub readonly has_kept_a_slip: ProofOnly<Bool> = proof_only(false),
+  pub readonly has_kept_a_slip: Bool = false,
   pub readonly has_gone_back: ProofOnly<Bool> = proof_only(false),
   pub readonly whispers: List<Change> = [],  // Those that are waiting, oldest first.
   pub readonly whispered_tonight: Size = 0,
@@ -153,7 +153,7 @@ pub fn Night.let_pass(edit self) {
   if @slip.take() is some(slip) {
     @agreed = @agreed.after(slip.change)
     @whispers.retain(waiting => waiting != slip.change)
-    @has_kept_a_slip = proof_only(true)
+    @has_kept_a_slip = true
     lull = lull_per_kept_slip
   }
 

@@ -49,7 +49,7 @@ test "a right correction wakes Dad once, and a wrong one leaves the slip to try 
     at: 5,
     furthest: 5,
     sleepiness: 500,
-    has_kept_a_slip: proof_only(true),
+    has_kept_a_slip: true,
     rng: random.new(1),
     slip: Slip { change: :swap(:beast, "wagon"), cause: :sound },
   }

@@ -86,11 +86,18 @@ pub fn summary(change: Change, before: Version) -> Text {
   }
 }
 
-pub fn farewell(outcome: Outcome) -> Str {
+pub fn farewell(outcome: Outcome, has_kept_a_slip: Bool) -> Str {
+  // She's only told to correct him more if she let a slip pass tonight.
+  claim if result.contains("correct him") { has_kept_a_slip }
+
   match outcome {
-    :dozed_off => """
+    :dozed_off if has_kept_a_slip => """
       The book lands on Dad's face, and he begins to snore. He never got to 'The end'.
       Tomorrow you had better correct him a little more.
+      """
+    :dozed_off => """
+      The book lands on Dad's face, and he begins to snore. He never got to 'The end'.
+      Tomorrow you had better not send him back so often.
       """
     :stayed => """
       Dad closes the book, and then his eyes. By the time that Mum looks in, you are both fast
