@@ -332,6 +332,19 @@ test "a damaged memory is reported and left alone" with scenarios {
   })
 }
 
+test "a memory with a part missing is reported and left alone" with scenarios {
+  partial = each(`{}`, `{"nights":40,"endings":[]}`)
+  at_home(() => {
+    write_file(save_file, partial)
+    for command in ["--seed 3", "ours"] {
+      refused = run_command(command, input: "\n")
+      expect refused.exit_code == 1 and refused.stdout == ""
+      expect refused.stderr.contains("can't read memory.json")
+      expect read_file(save_file) == partial
+    }
+  })
+}
+
 type Obstacle = folder | denied | link_to_itself | broken_link
 
 // Puts something at the memory's name that can't be opened.
