@@ -78,6 +78,8 @@
   if two games last saw the same one, the first to save goes on and the other stops.
 - If the memory can't be read or saved, the program says so and exits with 1, and the file stays as
   it was. `book` never reads it. A memory.json that's a broken link is unreadable, and not missing.
+- A memory that lacks "nights", "agreed" or "endings" is unreadable. One without "whispers" opens, as
+  does every memory that the game has ever written.
 - A save folder that's itself a broken link counts as missing, so `ours` prints the book. Playing
   can't make the folder, so it exits with 1 and saves nothing.
 - A whisper gets one aside, for the first of these that fits: nothing follows "whisper", it isn't one

@@ -162,6 +162,8 @@ Only tested:
 - That tomorrow's game loads the file that tonight's wrote, including after a kill, on a full disk and
   beside a second game. That a game exits with 1 if its memory was changed or removed, and that the
   error names memory.json, as it does for an unreadable one.
+- That a memory that lacks "nights", "agreed" or "endings" is unreadable, and that one from before
+  whispers still opens.
 
 Checked as the program runs: that a version has only words that Dad knows, each time that one is
 loaded or changed, and that each whisper in his memory is a slip that he knows, and not the book's.

@@ -297,11 +297,17 @@ test "a whisper that couldn't be saved isn't answered" with scenarios {
   })
 }
 
+// This has every part, so it can only be refused for what's put in it.
+fn memory_with(nights: Str = "1", swapped: Str = "", whispers: Str = "") -> Text {
+  agreed = `{"swapped":[` + swapped + `],"told":[]}`
+  `{"nights":` + nights + `,"agreed":` + agreed + `,"endings":[],"whispers":[` + whispers + `]}`
+}
+
 test "whatever count is saved, the next night is played or the file is left alone" (drawn: Int)
     with scenarios {
   nights = each(drawn, Size.largest() - 1, Size.largest(), Size.largest() + 1)
   at_home(() => {
-    saved = "\{\"nights\":{nights}}"
+    saved = memory_with(nights: "{nights}")
     write_file(save_file, saved)
     run = run_command("", input: "\n")
     if 0 <= nights < Size.largest() {
@@ -316,12 +322,12 @@ test "whatever count is saved, the next night is played or the file is left alon
 test "a damaged memory is reported and left alone" with scenarios {
   damaged = each(
     "",
-    `{"nights":-1}`,
-    `{"nights":72057594037927936}`,
-    `{"agreed":{"swapped":[["beast","towel"]],"told":[]}}`,
-    `{"whispers":[{"swap":["beast","towel"]}]}`,
-    `{"whispers":[{"swap":["beast","dragon"]}]}`,
-    `{"whispers":[{"leave_out":"linda"}]}`,
+    memory_with(nights: "-1"),
+    memory_with(nights: "72057594037927936"),
+    memory_with(swapped: `["beast","towel"]`),
+    memory_with(whispers: `{"swap":["beast","towel"]}`),
+    memory_with(whispers: `{"swap":["beast","dragon"]}`),
+    memory_with(whispers: `{"leave_out":"linda"}`),
   )
   at_home(() => {
     write_file(save_file, damaged)

@@ -1,7 +1,7 @@
 // What Dad remembers from one night to the next.
 import file_changes { Snapshot }
 import io
-import json { Json }
+import json { Json, RawJson }
 import ./story/plot { Ending }
 import ./version { Change, Version, all_changes }
 
@@ -17,6 +17,11 @@ pub data Memory {
 }
 
 pub Memory is Json { is_saved = true }
+
+// Every memory that the game has written has these, so Memory's defaults mustn't stand in for them.
+data RequiredParts { nights: RawJson, agreed: RawJson, endings: RawJson }
+
+RequiredParts is Json
 
 // What's written tonight is what's read tomorrow.
 pub fn reads_back(memory: Memory) -> Bool {
@@ -55,6 +60,7 @@ pub fn load(folder: Path) -> Stored {
   }
 
   memory = json.decode_saved<Memory>(saved) catch reason { fail Unreadable { reason } }
+  _ = json.decode<RequiredParts>(saved) catch reason { fail Unreadable { reason } }
   if memory.nights == Size.largest() {
     fail Unreadable { reason: json.Error { path: "", reason: "the count of nights is too large" } }
   }
