@@ -1,10 +1,7 @@
 # Notes
 
 ## Open questions about the spec
-- Should Dad be able to slip on a line that "again" has brought him back to? The ticket has him come
-  to it "just as he would after Enter", which could mean with a new slip. Rules 2 and 8 forbid that,
-  and the ticket doesn't name them, so they win: until he's past the furthest line that he has read
-  tonight, he makes no slip, not even a whispered one.
+None.
 
 ## Rules that must always hold
 1. A slip that I let pass is in every later mention, and every scene that depends on it copes. No
@@ -43,8 +40,8 @@
   input ends, is dropped. Those kept earlier stay, even if Dad never gets to the end.
 - A wrong correction costs nothing, and she may try again.
 - A kept slip makes Dad a little sleepier, once. Hearing it again costs what any line does.
-- Going back takes no reading back. The lines that he reads over, going back or on, are rereadings,
-  so they have no slips, and a whisper for one of them waits for another night.
+- Going back takes no reading back. Dad makes no slip, not even a whispered one, until he's past the
+  furthest line that he has read tonight, so a whisper for an earlier line waits for another night.
 - "again" counts only as the whole reply, in any capitals, and with any `.` or `!`, but not `?`. One
   that only has him repeat the line doesn't count as sending him back.
 - If Dad dozes off and no slip was let pass tonight, the farewell ends "Tomorrow you had better not
