@@ -1,7 +1,10 @@
 # Notes
 
 ## Open questions about the spec
-None.
+- Is rule 18 kept closely enough? A game checks memory.json just before it replaces it, but the system
+  can't do both in one step. A write by another program in that instant is lost. One by a game isn't.
+- Does "The Lodger" keep rule 19? With the baboon it still has "there was no room to be frightened".
+  That's taken to cover both of his fears, since the ticket only changes the line in "Airmail".
 
 ## Rules that must always hold
 1. A slip that I let pass is in every later mention, and every scene that depends on it copes. No
@@ -63,7 +66,7 @@ None.
   comes back, and Dad insists on the rake meanwhile.
 - Only a moose's nose fits into her home. A grouse has a beak wherever the others have a nose or a
   chin. She has no teeth, but if the brushing is skipped, she still "hadn't brushed her teeth".
-- With the baboon, "Airmail" leaves the beast "only one thing left to be afraid of", whatever his fear.
+- With the baboon, "Airmail" leaves him "only one thing left to be afraid of", whatever his fear.
 - Dad has four kinds of workday, in turn. Only today's can bring something new into the story.
 - A night counts as soon as Dad begins, even if the game is stopped before any reply.
 - A second game is turned away from a save folder that's in use. `ours` and `book` work meanwhile.
