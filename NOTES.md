@@ -1,56 +1,41 @@
 # Notes
 
-## Open questions about the spec
-- Is rule 18 kept closely enough? A game checks memory.json just before it replaces it, but the system
-  can't do both in one step. A write by another program in that instant is lost. One by a game isn't.
-- Does "The Lodger" keep rule 19? With the baboon it still has "there was no room to be frightened".
-  That's taken to cover both of his fears, since the ticket only changes the line in "Airmail".
-
 ## Rules that must always hold
 1. A slip that I let pass is in every later mention, and every scene that depends on it copes. No
-   later scene forgets what kind of creature we have agreed that Mabel is.
+   later scene forgets what kind of creature Mabel is, denies what the wagon did earlier, or forgets
+   that the beast is afraid of the baboon.
 2. Nothing changes our story except a slip that I let pass, and that never contradicts what I've
-   already heard tonight, apart from a reading that was taken back.
+   already heard tonight, apart from a reading that was taken back. Neither a whisper nor "again"
+   keeps a slip or takes one back, and a whisper never changes the line that I've just heard or
+   Dad's sleepiness.
 3. My corrections are judged against the version that we've agreed so far, and not the book.
-4. When I'm right, Dad takes the slip back and wakes a little. When I'm wrong, nothing changes.
+4. When I'm right, Dad takes the slip back and wakes a little. When I'm wrong, nothing changes, and I
+   may try again.
 5. Tomorrow Dad remembers our version as the right one.
 6. I can always read the original book, unchanged.
 7. I can't demand the book's word back. But on a later night Dad's eye may stray to the printed page,
    and that's a slip like any other, to correct or to keep.
 8. Dad only slips where a thing first matters, and never on something that he has already read
-   tonight, unless that reading was taken back.
+   tonight. A reading that was taken back doesn't count as read, so once I correct a skip, he may
+   slip on the line that he had jumped to. Going back takes no reading back.
 9. Tomorrow is the next run of the program, whatever the clock says.
 10. On a skipped or added line, a reply that says "no", and asks for no wrong story word, always
     takes the slip back, unless it's a whisper.
-11. A reading that was taken back doesn't count as read. Once I correct a skip, the line that Dad had
-    jumped to is still to come, and he may slip on it like any other.
-12. No later scene denies what the wagon did earlier in the story.
-13. Dad never takes a memory that he can't read for a first night, and never saves over it. Only a
-    missing file means a first night.
-14. Whispering never changes our story, the line that I've just heard or Dad's sleepiness. Only
-    letting the slip pass changes the story.
-15. Dad makes a whispered slip at his first chance under the rules for whispers, and never forgets it
+11. A game never saves over a memory that it can't read, or that differs from the one that it last
+    loaded or saved, apart from the one limit that README.md gives. Only a missing file means a first
+    night.
+12. Dad makes a whispered slip at his first chance under the rules for whispers, and never forgets it
     until it's kept, corrected or replaced.
-16. Saying "again" never keeps a slip, and never takes one back.
-17. If I let no slip pass and never send him back, Dad always gets to the end.
-18. A game never saves over a memory that differs from the one that it last loaded or saved.
-19. No later scene forgets that the beast is afraid of the baboon.
-20. I'm only told to correct Dad more if I let a slip pass that night.
+13. If I let no slip pass and never send him back, Dad always gets to the end. An "again" that only
+    has him repeat the line doesn't send him back.
+14. I'm only told to correct Dad more if I let a slip pass that night.
 
 ## Other rules
-- Dad makes at most one slip in a line, and rereads a corrected line without another.
-- A slip is only kept once the child lets it pass. One that's waiting when she quits, or when the
-  input ends, is dropped. Those kept earlier stay, even if Dad never gets to the end.
-- A wrong correction costs nothing, and she may try again.
-- A kept slip makes Dad a little sleepier, once. Hearing it again costs what any line does.
-- Going back takes no reading back. Dad makes no slip, not even a whispered one, until he's past the
-  furthest line that he has read tonight, so a whisper for an earlier line waits for another night.
-- "again" counts only as the whole reply, in any capitals, and with any `.` or `!`, but not `?`. One
-  that only has him repeat the line doesn't count as sending him back.
-- If Dad dozes off and no slip was let pass tonight, the farewell ends "Tomorrow you had better not
-  send him back so often." If any was, it says to correct him more, however often he was sent back.
-- With the same seed, "again" makes no difference to a night until Dad first goes back.
-- "y", "yes", "ok", "okay", "go on", "keep" and "keep it" count as Enter. "goodnight" quits.
+
+### Replies
+- "y", "yes", "ok", "okay", "go on", "keep" and "keep it" count as Enter, and "goodnight" quits. These
+  and the other requests, such as "again", count only as the whole reply, in any capitals, and with
+  any `.` or `!` at either end, but not `?`.
 - "I don't mind", "why not" and "what happens next" count as Enter too. "skip it" takes back an added
   line, gets "Mm-hm." on a skipped one, where the slip goes on waiting, and elsewhere is like "no!".
   These four count only as the whole reply, in any capitals, with any of `.`, `!` and `?` at the end,
@@ -62,26 +47,22 @@
 - An added line is taken back by any reply that has "no", "nope", "wrong", or both "made" and "up",
   unless it's a whisper, or asks for a story word that isn't agreed. "you skipped a bit" alone is
   unclear there.
+
+### The night
+- A slip that's waiting when I quit, or when the input ends, is dropped. Those kept earlier stay, even
+  if Dad never gets to the end.
+- A kept slip makes Dad a little sleepier, once. Hearing it again costs what any line does.
+- If Dad dozes off and no slip was let pass tonight, the farewell ends "Tomorrow you had better not
+  send him back so often." If any was, it says to correct him more, however often he was sent back.
+
+### The story
 - A line that's left out keeps its word. If the cake became a rake, it's still a rake when the packing
   comes back, and Dad insists on the rake meanwhile.
 - Only a moose's nose fits into her home. A grouse has a beak wherever the others have a nose or a
   chin. She has no teeth, but if the brushing is skipped, she still "hadn't brushed her teeth".
-- With the baboon, "Airmail" leaves him "only one thing left to be afraid of", whatever his fear.
-- Dad has four kinds of workday, in turn. Only today's can bring something new into the story.
-- A night counts as soon as Dad begins, even if the game is stopped before any reply.
-- A second game is turned away from a save folder that's in use. `ours` and `book` work meanwhile.
-  If the folder is deleted, moved or relinked, a second game can start at its name.
-- A game that has something to save stops if memory.json has changed since it last loaded or saved
-  it, or is gone or unreadable. It leaves the file as it finds it, prints no answer to that reply,
-  names memory.json on standard error and exits with 1. With nothing more to save, it doesn't notice.
-- memory.json has changed if any byte has, even a space. An exact copy counts as the same memory, so
-  if two games last saw the same one, the first to save goes on and the other stops.
-- If the memory can't be read or saved, the program says so and exits with 1, and the file stays as
-  it was. `book` never reads it. A memory.json that's a broken link is unreadable, and not missing.
-- A memory that lacks "nights", "agreed" or "endings" is unreadable. One without "whispers" opens, as
-  does every memory that the game has ever written.
-- A save folder that's itself a broken link counts as missing, so `ours` prints the book. Playing
-  can't make the folder, so it exits with 1 and saves nothing.
+- With the baboon, "Airmail" leaves the beast "only one thing left to be afraid of", whatever his fear.
+
+### Whispers
 - A whisper gets one aside, for the first of these that fits: nothing follows "whisper", it isn't one
   slip, it's already agreed, it's how the book has it, it's already waiting, three have been accepted
   tonight, or else it's accepted. One that replaces another counts towards the three.
@@ -94,4 +75,18 @@
   a lamb.
 - If Dad skips to the line where a whisper first matters, and the skip is kept, he has read that line,
   so the whisper waits for another night.
-- With the same seed, whispering makes no difference to a night until Dad makes a whispered slip.
+
+### Dad's memory
+- A night counts as soon as Dad begins, even if the game is stopped before any reply.
+- A second game is turned away from a save folder that's in use. `ours` and `book` work meanwhile.
+  If the folder is deleted, moved or relinked, a second game can start at its name.
+- A game that has something to save stops if memory.json has changed since it last loaded or saved
+  it, or is gone or unreadable. It prints no answer to that reply, names memory.json on standard error
+  and exits with 1. With nothing more to save, it doesn't notice.
+- memory.json has changed if any byte has, even a space. An exact copy counts as the same memory, so
+  if two games last saw the same one, the first to save goes on and the other stops.
+- If the memory can't be read or saved, the program says so and exits with 1, and the file stays as
+  it was. A memory is unreadable if it lacks "nights", "agreed" or "endings", or if memory.json is a
+  broken link. One without "whispers" opens, as does every memory that the game has ever written.
+- A save folder that's itself a broken link counts as missing, so `ours` prints the book. Playing
+  can't make the folder, so it exits with 1 and saves nothing.

@@ -125,7 +125,7 @@ Proved:
   night. A kept slip makes him sleepier. He dozes off exactly when he's ten z's sleepy, and stays
   exactly when he gets to the end with eight or nine. His farewell only tells you to correct him more
   if you let a slip pass that night.
-- **Work.** His workdays come in turn, and only today's brings a new word or visitor into the story.
+- **Work.** His four workdays come in turn, and only today's brings a new word or visitor into the story.
 - **Memory.** A night starts from the memory that was loaded. Before each answer is printed, the game
   saves any change to the agreed version, the count of nights, the endings heard or the waiting
   whispers. The save format loses none of that, and the clock plays no part. Finding the save folder
