@@ -332,7 +332,8 @@ test "a damaged memory is reported and left alone" with scenarios {
   at_home(() => {
     write_file(save_file, damaged)
     refused = run_command("", input: "\n")
-    expect refused.exit_code == 1 and refused.stderr.contains("can't read memory.json")
+    expect refused.exit_code == 1 and refused.stdout == ""
+    expect refused.stderr.contains("can't read memory.json")
     expect read_file(save_file) == damaged
     expect run_command("book").stdout == printed_book
   })
@@ -564,12 +565,16 @@ test "a backup that's restored as a game starts is only lost in the instant befo
   })
 }
 
+// Plays a night. Returns what was printed from the story's first line on.
+fn night_heard(seed: Int, typed: Str) -> Text {
+  run = run_command("--seed {seed}", input: typed)
+  expect run.exit_code == 0
+  run.stdout.cut_text("Budge up.'\n\n").1 else panic("Dad never began")
+}
+
 // Plays a night and quits. Returns what was printed from the story's first line until then.
 fn story_heard(seed: Int, typed: Str) -> Text {
-  run = run_command("--seed {seed}", input: "{typed}quit\n")
-  expect run.exit_code == 0
-  story = run.stdout.cut_text("Budge up.'\n\n").1 else panic("Dad never began")
-  story.cut_text("\nYour eyes close first.").0
+  night_heard(seed, "{typed}quit\n").cut_text("\nYour eyes close first.").0
 }
 
 const home_to_lawn = """
@@ -929,6 +934,190 @@ test "only a slip that was let pass tonight has me told to correct him more" wit
 
       The book lands on Dad's face, and he begins to snore. He never got to 'The
       end'. Tomorrow you had better {advice}.
+
+      """)
+  })
+}
+
+test "a request, a set phrase and a story word each allow their own marks" with scenarios {
+  says_yes = "...ok\nOK…\nwhy not?\nkeep it!\ny\n"
+  says_no_such_thing = "ok?\n!\n...why not\n"
+  at_home(() => {
+    expect night_heard(35, says_yes + says_no_such_thing + "flagon\ndragon2\ngoodnight.\n") == """
+      Dad z.........  Once upon a time there was a small, brave mouse called Mabel.
+      Dad z.........  She lived at the bottom of the garden, in an old boot.
+      Dad z.........  It kept out the rain, and on cold nights she did up the laces.
+      Dad zz........  Every evening she looked up and said goodnight to the moon.
+      Dad zz........  But one evening the moon was gone, and the moths didn't know
+                      where to go.
+      Dad zz........  It had been stolen by a great green wagon.
+          (He said 'wagon'. It's supposed to be 'dragon'.)
+      Dad zz........  'Mm-hm.'
+          (Enter lets it pass. To object, say 'no!' or the right word. Or type help.)
+      Dad zz........  'Mm-hm.'
+          (Enter lets it pass. To object, say 'no!' or the right word. Or type help.)
+      Dad zz........  'Mm? How does it go, then?'
+          (Tell him, or think, or let it pass.)
+      Dad zz........  'No... that's not how we tell it, either.'
+      Dad z.........  'Mm? Yes, dragon. That's what I said.'
+      Dad z.........  It had been stolen by a great green dragon.
+      Your eyes close first. Dad tiptoes out, and treads on a brick.
+
+      The story goes just as it did before.
+
+      """
+  })
+}
+
+test "a whisper needs a line's own name, where an objection only has to point at it"
+    with scenarios {
+  typed = typing([
+    (0, "whisper pug2"),
+    (0, "whisper 2 pug"),
+    (0, "whisper no granny"),
+    (0, "the whisper: no scarf"),
+    (8, "the mat"),
+    (0, "Granny?!"),
+    (0, "whisper"),
+    (0, "q"),
+  ])
+  at_home(() => {
+    expect night_heard(3, typed) == """
+      Dad z.........  Once upon a time there was a small, brave mouse called Mabel.
+          (Dad doesn't catch that. Try 'whisper pug' or 'whisper no scarf'.)
+          (Dad doesn't catch that. Try 'whisper pug' or 'whisper no scarf'.)
+          (Dad doesn't catch that. Try 'whisper pug' or 'whisper no scarf'.)
+          (You whisper 'no scarf' in Dad's ear.)
+      Dad z.........  She lived at the bottom of the garden, in an old boot.
+      Dad z.........  It kept out the rain, and on cold nights she did up the laces.
+      Dad zz........  Every evening she looked up and said goodnight to the budget.
+          (He said 'budget'. It's supposed to be 'moon'.)
+      Dad zz........  But one evening the budget was gone, and nobody could afford
+                      Thursday.
+      Dad zz........  It had been stolen by a great green dragon.
+      Dad zz........  Mabel could tell, because he had left scorch marks all across
+                      the lawn.
+      Dad zz........  She packed a snake, in case she got hungry.
+          (He said 'snake'. It's supposed to be 'cake'.)
+      Dad zzz.......  She took her little lamp, to light the way.
+          (He has skipped the bit about Granny's scarf.)
+      Dad zzz.......  'Mm-hm.'
+          (Enter lets it pass. To object, say 'no!' or the right word. Or type help.)
+      Dad zz........  'Oh, the bit about Granny's scarf. I was saving it for later.'
+      Dad zz........  She put on the red scarf that Granny had knitted.
+          (There's nothing in Dad's ear.)
+      Your eyes close first. Dad tiptoes out, and treads on a brick.
+
+      This is how it goes from now on:
+        - It's 'budget' now, and not 'moon'.
+        - It's 'snake' now, and not 'cake'.
+
+      """
+  })
+}
+
+test "when Dad's eye strays to the book's word, only the agreed one corrects him" with scenarios {
+  at_home(() => {
+    save_two_nights(`["hero","moose"],["gift","slug"]`, `["gary",true]`)
+    tonight = run_command("--seed 16", input: "grouse\nmoose!\nexit\n")
+    expect tonight.exit_code == 0
+    expect tonight.stdout == """
+      THAT'S NOT HOW IT GOES: night 3
+
+      Press Enter to listen, or type help.
+
+      Dad has been in meetings since nine, and Gary from Sales was in all of them.
+      'Mabel and the Dragon, again? The one with the slug and Gary from Sales? All
+      right. Budge up.'
+
+          (Dad's eye strays to what's printed on the page.)
+      Dad z.........  Once upon a time there was a small, brave mouse called Mabel.
+          (He said 'mouse'. It's supposed to be 'moose'.)
+      Dad z.........  'No... that's not how we tell it, either.'
+      Dad z.........  'Quite right, moose. They've printed it wrong.'
+      Dad z.........  Once upon a time there was a small, brave moose called Mabel.
+      Your eyes close first. Dad tiptoes out, and treads on a brick.
+
+      The story goes just as it did before.
+
+      """
+  })
+}
+
+test "with an ending heard, hints are off until I ask, and '?' brings the help" with scenarios {
+  at_home(() => {
+    write_file(save_file, `{"nights":4,"agreed":{"swapped":[],"told":[]},"endings":["lodger"]}`)
+    expect night_heard(3, typing([(3, "think"), (0, "moon!"), (0, "hint"), (0, "?")])) == """
+      Dad z.........  Once upon a time there was a small, brave mouse called Mabel.
+      Dad z.........  She lived at the bottom of the garden, in an old boot.
+      Dad z.........  It kept out the rain, and on cold nights she did up the laces.
+      Dad zz........  Every evening she looked up and said goodnight to the budget.
+          (It goes: Every evening she looked up and said goodnight to the moon.)
+      Dad z.........  'Did I say budget? Sorry, moon. Long day.'
+      Dad z.........  Every evening she looked up and said goodnight to the moon.
+          (Hints are on.)
+      Dad z.........  Every evening she looked up and said goodnight to the moon.
+      Dad reads a line at a time, and gets sleepier as he goes. After each line:
+
+        Enter        let it pass. If he slipped, that's how it goes from now on
+        dragon!      give him the right word, which wakes him a little
+        no!          object to a line that he has skipped, or made up
+        whisper pug  put a slip into his head for later, three times a night
+        again        have him go back a line, which makes him sleepier
+        think        remember how this line is supposed to go
+        hints        have his slips pointed out, or stop having them pointed out
+        ours, book   read the version agreed so far, or the original
+        help, quit   see this again, or stop for tonight
+
+      At ten z's he's asleep. Get him to the end with eight or nine, and he'll stay.
+
+      Dad z.........  Every evening she looked up and said goodnight to the moon.
+      Your eyes close first. Dad tiptoes out, and treads on a brick.
+
+      The story goes just as it did before.
+
+      """
+  })
+}
+
+test "'ours' leaves out a slip that's waiting, and Dad then reads it again" with scenarios {
+  the_moose = """
+    Dad z.........  Once upon a time there was a small, brave moose called Mabel.
+        (He said 'moose'. It's supposed to be 'mouse'.)
+    """
+  at_home(() => {
+    expect story_heard(9, "ours\n") == "{the_moose}\n{printed_book}\n{the_moose}"
+  })
+}
+
+const every_visitor_bytes: [u8] = embed "../test/every_visitor.txt"
+
+test "the story copes with every visitor at once" with scenarios {
+  swapped = `["hoard","receipts"],["fear","audit"],["snack","stapler"],["guide","towel"]`
+  told = `["linda",true],["printer",true],["gary",true],["bus",true],["mat",false],["advice",false]`
+  at_home(() => {
+    save_two_nights(swapped, told)
+    expect run_command("ours") == CommandResult { stdout: every_visitor_bytes.utf8_lossy() }
+  })
+}
+
+test "once the last ending has been heard, there's no hint of another" with scenarios {
+  the_others = `"lodger","shepherd","all_clear","airmail","last_bus","downhill","refund"`
+  at_home(() => {
+    write_file(
+      save_file,
+      `{"nights":4,"agreed":{"swapped":[],"told":[]},"endings":[` + the_others + `]}`,
+    )
+    expect night_heard(8, up_to_goodnight + "\n").ends_with("""
+      Dad zzzzzzz...  'Goodnight, moon,' she said. 'Goodnight, dragon.'
+      Dad zzzzzzz...  The end.
+
+      Dad shuts the book and kisses the top of your head. He's awake enough to go and
+      do a few emails. If you had let him drift a little more, he might have stayed.
+
+      The story goes just as it did before.
+
+      Tonight's ending was 'The Night Light'. You have heard 8 of the 8.
 
       """)
   })
