@@ -1,4 +1,5 @@
-// The conversation: takes each line that the child types, and returns the lines to print.
+// The conversation: takes each line that the child types, and returns the lines to print. Their
+// wording is all in patter.stet.
 import random { Rng }
 import ./layout { paragraph }
 import ./memory { Memory }
@@ -6,25 +7,8 @@ import ./night { Night, Outcome }
 import ./objection { Objection, as_phrase }
 import ./patter { Droop }
 import ./story/plot { Ending, Plot }
-import ./whisper { Whisper, spelling }
+import ./whisper { Whisper }
 import ./words { Word, Workday, vocabulary }
-
-const help = """
-  Dad reads a line at a time, and gets sleepier as he goes. After each line:
-
-    Enter        let it pass. If he slipped, that's how it goes from now on
-    dragon!      give him the right word, which wakes him a little
-    no!          object to a line that he has skipped, or made up
-    whisper pug  put a slip into his head for later, three times a night
-    again        have him go back a line, which makes him sleepier
-    think        remember how this line is supposed to go
-    hints        have his slips pointed out, or stop having them pointed out
-    ours, book   read the version agreed so far, or the original
-    help, quit   see this again, or stop for tonight
-
-  At ten z's he's asleep. Get him to the end with eight or nine, and he'll stay.
-
-  """
 
 type Request =
   | listen
@@ -152,9 +136,8 @@ pub fn Bedroom.memory(self) -> Memory {
 pub fn Bedroom.opening(self) -> Text {
   claim result.ends_with(@reading())
 
-  var text = "THAT'S NOT HOW IT GOES: night {@before.nights + 1}\n\n"
-  text += if @before.nights == 0 { help } else { "Press Enter to listen, or type help.\n" }
-  text += "\n" + paragraph("", patter.arrival(@night.today))
+  var text = patter.welcome(@before.nights) + "\n"
+  text += paragraph("", patter.arrival(@night.today))
   text += paragraph("", patter.recollection(@night.agreed))
   text + "\n" + @first_reading()
 }
@@ -260,14 +243,14 @@ pub fn Bedroom.respond(edit self, typed: Str) -> Text {
     :again => if @night.go_back() { @come_to_line() } else { @reading() }
     :object => @object(Objection(typed))
     :whisper(whispered) => aside(@whisper(whispered))
-    :think => aside("It goes: {@night.agreed_line()}")
+    :think => aside(patter.thought(@night.agreed_line()))
     :hints => {
       @shows_hints = not @shows_hints
-      aside(if @shows_hints { "Hints are on." } else { "Hints are off." }) + @reading()
+      aside(patter.hints_switched(@shows_hints)) + @reading()
     }
     :ours => layout.whole_story(@night.agreed) + "\n" + @reading()
     :book => layout.book + "\n" + @reading()
-    :help => help + "\n" + @reading()
+    :help => patter.help + "\n" + @reading()
     :quit => @quit()
   }
 }
@@ -277,7 +260,7 @@ pub fn Bedroom.quit(edit self) -> Text {
   claim @is_over() and identical(@night, old @night)
 
   @has_quit = true
-  paragraph("", "Your eyes close first. Dad tiptoes out, and treads on a brick.") + @what_changed()
+  paragraph("", patter.tiptoeing_out) + patter.what_changed(@before.agreed, @night.agreed)
 }
 
 fn Bedroom.dad(self, text: Str) -> Text {
@@ -298,7 +281,7 @@ fn Bedroom.reading(self) -> Text {
 // Without the aside, it would look as if he had forgotten what was agreed.
 fn Bedroom.first_reading(self) -> Text {
   if @night.slip?.cause != :page { return @reading() }
-  aside("Dad's eye strays to what's printed on the page.") + @reading()
+  aside(patter.straying_eye) + @reading()
 }
 
 fn Bedroom.listen(edit self) -> Text {
@@ -317,7 +300,7 @@ fn Bedroom.come_to_line(edit self) -> Text {
   claim if not @is_over() { result.ends_with(@reading()) }
 
   if @night.outcome is some(outcome) {
-    last_words = if outcome is :dozed_off { @dad("'And then... the... mmf.'") } else { @reading() }
+    last_words = if outcome is :dozed_off { @dad(patter.last_mumble) } else { @reading() }
     return last_words + @closing(outcome)
   }
 
@@ -325,7 +308,7 @@ fn Bedroom.come_to_line(edit self) -> Text {
   droop = patter.droop(@night.sleepiness)
   if droop.from > @deepest_droop.from {
     @deepest_droop = droop
-    text += aside("{droop.sign} {@night.lines_left().with_noun("line", "lines")} to go.")
+    text += aside(droop.warning(@night.lines_left()))
   }
 
   text + @first_reading()
@@ -333,69 +316,32 @@ fn Bedroom.come_to_line(edit self) -> Text {
 
 fn Bedroom.object(edit self, objection: Objection) -> Text {
   made = @night.slip
-  match @night.correct(objection) {
-    :right => {
-      slip = made else panic("only a slip can be put right")
-      apology = patter.apology(slip, @night.agreed, @corrections)
-      @corrections += 1
-      @dad(apology) + @reading()
-    }
-    :misremembered(role) if made?.change is some(:swap(slipped, _)) and slipped == role =>
-      @dad("'No... that's not how we tell it, either.'")
-    :misremembered(role) => {
-      word = @night.agreed.word(role)
-      @dad("'You mean the {word}. It's always been the {word}.'")
-    }
-    :unclear => @dad("'Mm? How does it go, then?'") + aside("Tell him, or think, or let it pass.")
-    :no_slip => @dad("'That IS how it goes. I could read it in my sleep.'")
-    :chatter => @dad("'Mm-hm.'")
-      + aside("Enter lets it pass. To object, say 'no!' or the right word. Or type help.")
+  verdict = @night.correct(objection)
+  answer = @dad(patter.answer(verdict, made, @night.agreed, @corrections))
+  if verdict is :right {
+    @corrections += 1
+    return answer + @reading()
   }
+
+  if patter.advice(verdict) is some(advice) { answer + aside(advice) } else { answer }
 }
 
 fn Bedroom.whisper(edit self, whispered: Whisper) -> Text {
   match whispered {
-    :nothing if @night.whispers.is_empty() => "There's nothing in Dad's ear."
-    :nothing => "In Dad's ear: {@night.whispers.map(spelling).join(", ")}."
-    :unclear => "Dad doesn't catch that. Try 'whisper pug' or 'whisper no scarf'."
-    :asks_for(change) => match @night.whisper(change) {
-      :already_agreed => "That's how it goes already."
-      :as_printed => "You can't whisper the book back."
-      :already_waiting => "That's in his ear already."
-      :too_many => "That's enough whispering for one night."
-      :accepted => {
-        text = "You whisper '{spelling(change)}' in Dad's ear."
-        if @night.is_still_to_come(change) { return text }
-        "{text} It may have to wait for another night."
-      }
+    :nothing => patter.in_his_ear(@night.whispers)
+    :unclear => patter.whisper_not_caught
+    :asks_for(change) => {
+      verdict = @night.whisper(change)
+      may_wait = verdict is :accepted and not @night.is_still_to_come(change)
+      patter.whisper_answer(verdict, change, may_wait)
     }
   }
 }
 
-fn Bedroom.what_changed(self) -> Text {
-  changes = @night.agreed.changes_since(@before.agreed)
-  if changes.is_empty() { return "\nThe story goes just as it did before.\n" }
-
-  var text = "\nThis is how it goes from now on:\n"
-  for change in changes {
-    text += paragraph("  - ", patter.summary(change, @before.agreed))
-  }
-
-  text
-}
-
 fn Bedroom.closing(self, outcome: Outcome) -> Text {
-  farewell = patter.farewell(outcome, @night.has_kept_a_slip)
-  var text = "\n" + paragraph("", farewell.replace("\n", " ")) + @what_changed()
+  var text = "\n" + paragraph("", patter.farewell(outcome, @night.has_kept_a_slip))
+  text += patter.what_changed(@before.agreed, @night.agreed)
   if outcome is :dozed_off { return text }
 
-  heard = @memory().endings
-  text += "\nTonight's ending was '{Plot(@night.agreed).ending().title}'."
-  text += " You have heard {heard.size} of the {Ending.all.size}.\n"
-  unheard = Ending.all.filter(ending => not heard.has(ending))
-  if unheard.size > 0 {
-    text += paragraph("", unheard[@before.nights % unheard.size].hint)
-  }
-
-  text
+  text + patter.endings_so_far(Plot(@night.agreed).ending(), @memory().endings, @before.nights)
 }

@@ -2,6 +2,7 @@ import ./helpers { any_version, version_with }
 import ./slips { Slip }
 import ./story/story
 import ./version { Change, Version, all_changes }
+import ./whisper { spelling }
 
 // Returns a first night on which Dad has just said "wagon", and nothing else has been kept.
 fn at_the_wagon() -> Bedroom {

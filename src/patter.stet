@@ -1,10 +1,38 @@
-// Everything that's said and done in the bedroom, apart from the story itself.
-import ./night { Outcome, too_sleepy_to_leave }
-import ./objection { words_of }
+// The wording of everything that's said and done in the bedroom, apart from the story itself, in
+// the order of a night.
+import ./layout { paragraph }
+import ./night { Outcome, WhisperVerdict, too_sleepy_to_leave }
+import ./objection { Verdict, words_of }
 import ./slips { Sleepiness, Slip, asleep }
+import ./story/plot { Ending }
 import ./story/story
 import ./version { Change, Version }
+import ./whisper { spelling }
 import ./words { Workday }
+
+// Settling down
+
+pub const help = """
+  Dad reads a line at a time, and gets sleepier as he goes. After each line:
+
+    Enter        let it pass. If he slipped, that's how it goes from now on
+    dragon!      give him the right word, which wakes him a little
+    no!          object to a line that he has skipped, or made up
+    whisper pug  put a slip into his head for later, three times a night
+    again        have him go back a line, which makes him sleepier
+    think        remember how this line is supposed to go
+    hints        have his slips pointed out, or stop having them pointed out
+    ours, book   read the version agreed so far, or the original
+    help, quit   see this again, or stop for tonight
+
+  At ten z's he's asleep. Get him to the end with eight or nine, and he'll stay.
+
+  """
+
+pub fn welcome(earlier_nights: Size) -> Text {
+  instructions = if earlier_nights == 0 { help } else { "Press Enter to listen, or type help.\n" }
+  "THAT'S NOT HOW IT GOES: night {earlier_nights + 1}\n\n{instructions}"
+}
 
 pub table arrival(today: Workday) -> Str {
   :accounts  => "Dad has spent all day with Linda from Accounts, looking for four pounds twenty."
@@ -27,6 +55,14 @@ pub fn recollection(agreed: Version) -> Text {
   "{question} The one with {favourites.last_items(2).join(" and ")}? All right. Budge up.'"
 }
 
+// While Dad reads
+
+const meter_width = 10
+
+pub fn meter(sleepiness: Sleepiness) -> Text {
+  "z".repeat(sleepiness * meter_width / asleep).pad_end(meter_width, '.')
+}
+
 // How Dad looks, from the given sleepiness on.
 pub table Droop | from: Int           | sign: Str {
   upright       | 0                   | "Dad is sitting up straight."
@@ -40,10 +76,53 @@ pub fn droop(sleepiness: Sleepiness) -> Droop {
   Droop.all.last_where(stage => stage.from <= sleepiness) else panic("the first stage starts at 0")
 }
 
-const meter_width = 10
+pub fn Droop.warning(self, lines_left: Int) -> Text {
+  "{@sign} {lines_left.with_noun("line", "lines")} to go."
+}
 
-pub fn meter(sleepiness: Sleepiness) -> Text {
-  "z".repeat(sleepiness * meter_width / asleep).pad_end(meter_width, '.')
+pub const straying_eye = "Dad's eye strays to what's printed on the page."
+
+// What the child thinks, since she knows the story by heart.
+pub fn hint(change: Change, agreed: Version) -> Text {
+  match change {
+    :swap(role, word) => "He said '{word}'. It's supposed to be '{agreed.word(role)}'."
+    :leave_out(passage) => "He has skipped the bit about {passage.about}."
+    :put_in(passage) => "There isn't supposed to be a bit about {passage.about}."
+  }
+}
+
+pub table hints_switched(are_on: Bool) -> Str {
+  true  => "Hints are on."
+  false => "Hints are off."
+}
+
+pub fn thought(agreed_line: Str) -> Text { "It goes: {agreed_line}" }
+
+// After an objection
+
+// `slip` is the one that was waiting, and `corrections` is how many he had already had tonight.
+pub fn answer(verdict: Verdict, slip: Slip?, agreed: Version, corrections: Size) -> Text {
+  match verdict {
+    :right => apology(slip else panic("only a slip can be put right"), agreed, corrections)
+    :misremembered(role) if slip?.change is some(:swap(slipped, _)) and slipped == role =>
+      "'No... that's not how we tell it, either.'"
+    :misremembered(role) => {
+      word = agreed.word(role)
+      "'You mean the {word}. It's always been the {word}.'"
+    }
+    :unclear => "'Mm? How does it go, then?'"
+    :no_slip => "'That IS how it goes. I could read it in my sleep.'"
+    :chatter => "'Mm-hm.'"
+  }
+}
+
+// The aside that follows Dad's answer.
+pub fn advice(verdict: Verdict) -> Str? {
+  match verdict {
+    :unclear => "Tell him, or think, or let it pass."
+    :chatter => "Enter lets it pass. To object, say 'no!' or the right word. Or type help."
+    :right | :misremembered(_) | :no_slip => none
+  }
 }
 
 const excuses: List<Text> = [
@@ -54,9 +133,8 @@ const excuses: List<Text> = [
   "I wasn't asleep, I was blinking slowly.",
 ]
 
-// `count` is how many times he has already been corrected tonight.
-pub fn apology(slip: Slip, agreed: Version, count: Size) -> Text {
-  excuse = excuses[count % excuses.size]
+fn apology(slip: Slip, agreed: Version, corrections: Size) -> Text {
+  excuse = excuses[corrections % excuses.size]
   match (slip.change, slip.cause) {
     (:swap(role, _), :page) => "'Quite right, {agreed.word(role)}. They've printed it wrong.'"
     (:swap(role, word), :work) => "'Did I say {word}? Sorry, {agreed.word(role)}. Long day.'"
@@ -69,16 +147,59 @@ pub fn apology(slip: Slip, agreed: Version, count: Size) -> Text {
   }
 }
 
-// What the child thinks, since she knows the story by heart.
-pub fn hint(change: Change, agreed: Version) -> Text {
-  match change {
-    :swap(role, word) => "He said '{word}'. It's supposed to be '{agreed.word(role)}'."
-    :leave_out(passage) => "He has skipped the bit about {passage.about}."
-    :put_in(passage) => "There isn't supposed to be a bit about {passage.about}."
+// After a whisper
+
+pub fn in_his_ear(whispers: [Change]) -> Text {
+  if whispers.is_empty() { return "There's nothing in Dad's ear." }
+  "In Dad's ear: {whispers.map(spelling).join(", ")}."
+}
+
+pub const whisper_not_caught = "Dad doesn't catch that. Try 'whisper pug' or 'whisper no scarf'."
+
+pub fn whisper_answer(verdict: WhisperVerdict, change: Change, may_wait: Bool) -> Text {
+  match verdict {
+    :already_agreed => "That's how it goes already."
+    :as_printed => "You can't whisper the book back."
+    :already_waiting => "That's in his ear already."
+    :too_many => "That's enough whispering for one night."
+    :accepted => {
+      text = "You whisper '{spelling(change)}' in Dad's ear."
+      if may_wait { "{text} It may have to wait for another night." } else { text }
+    }
   }
 }
 
-pub fn summary(change: Change, before: Version) -> Text {
+// The end of the night
+
+pub const tiptoeing_out = "Your eyes close first. Dad tiptoes out, and treads on a brick."
+pub const last_mumble = "'And then... the... mmf.'"
+
+pub fn farewell(outcome: Outcome, has_kept_a_slip: Bool) -> Text {
+  // She's only told to correct him more if she let a slip pass tonight.
+  claim if result.contains("correct him") { has_kept_a_slip }
+
+  match outcome {
+    :dozed_off => "The book lands on Dad's face, and he begins to snore. He never got to 'The end'. "
+      + "Tomorrow you had better "
+      + if has_kept_a_slip { "correct him a little more." } else { "not send him back so often." }
+    :stayed =>
+      "Dad closes the book, and then his eyes. By the time that Mum looks in, you are both "
+        + "fast asleep, and she puts the blanket over the pair of you. That's exactly how it goes."
+    :left => "Dad shuts the book and kisses the top of your head. He's awake enough to go and do a "
+      + "few emails. If you had let him drift a little more, he might have stayed."
+  }
+}
+
+pub fn what_changed(before: Version, now: Version) -> Text {
+  changes = now.changes_since(before)
+  if changes.is_empty() { return "\nThe story goes just as it did before.\n" }
+
+  var text = "\nThis is how it goes from now on:\n"
+  for change in changes { text += paragraph("  - ", summary(change, before)) }
+  text
+}
+
+fn summary(change: Change, before: Version) -> Text {
   match change {
     :swap(role, word) => "It's '{word}' now, and not '{before.word(role)}'."
     :leave_out(passage) => "There's no bit about {passage.about}."
@@ -86,28 +207,16 @@ pub fn summary(change: Change, before: Version) -> Text {
   }
 }
 
-pub fn farewell(outcome: Outcome, has_kept_a_slip: Bool) -> Str {
-  // She's only told to correct him more if she let a slip pass tonight.
-  claim if result.contains("correct him") { has_kept_a_slip }
-
-  match outcome {
-    :dozed_off if has_kept_a_slip => """
-      The book lands on Dad's face, and he begins to snore. He never got to 'The end'.
-      Tomorrow you had better correct him a little more.
-      """
-    :dozed_off => """
-      The book lands on Dad's face, and he begins to snore. He never got to 'The end'.
-      Tomorrow you had better not send him back so often.
-      """
-    :stayed => """
-      Dad closes the book, and then his eyes. By the time that Mum looks in, you are both fast
-      asleep, and she puts the blanket over the pair of you. That's exactly how it goes.
-      """
-    :left => """
-      Dad shuts the book and kisses the top of your head. He's awake enough to go and do a few
-      emails. If you had let him drift a little more, he might have stayed.
-      """
+// The endings that she hasn't heard take turns to be hinted at.
+pub fn endings_so_far(tonights: Ending, heard: Set<Ending>, earlier_nights: Size) -> Text {
+  var text = "\nTonight's ending was '{tonights.title}'."
+  text += " You have heard {heard.size} of the {Ending.all.size}.\n"
+  unheard = Ending.all.filter(ending => not heard.has(ending))
+  if unheard.size > 0 {
+    text += paragraph("", unheard[earlier_nights % unheard.size].hint)
   }
+
+  text
 }
 
 test "Dad remembers the story by what has got into it" {
