@@ -10,20 +10,6 @@ const refusals: List<Text> = ["no", "nope", "wrong"]
 const protests: List<Text> = negations + refusals + ["n", "wait", "hey", "who", "what"]
 const omissions: List<Text> = ["skip", "skipped", "miss", "missed", "missing", "forgot", "left"]
 
-// The words by which a child might point at a line.
-table cues(passage: Passage) -> Str {
-  :packing  => "pack packed packs packing hungry food"
-  :lighting => "light"
-  :scarf    => "scarf granny"
-  :advice   => "please advice"
-  :mat      => "mat wipe wiped wipes"
-  :teeth    => "teeth brush brushed brushes"
-  :linda    => "linda"
-  :printer  => "printer"
-  :gary     => "gary"
-  :bus      => "bus"
-}
-
 pub fn words_of(text: Str) -> List<Text> {
   lower = text.lower_ascii()
   var found = List<Text>()
@@ -84,13 +70,13 @@ fn Objection.is_complaint(self) -> Bool {
 fn Objection.wants_back(self, passage: Passage, line: Str) -> Bool {
   @uses_any(protests)
     or @uses_any(omissions)
-    or @uses_any(words_of(cues(passage)))
+    or @uses_any(words_of(passage.cues))
     or words_of(line).any(word => @asks_for(word))
 }
 
 // "Linda?!" is a complaint, but "I like Linda" isn't.
 fn Objection.wants_out(self, passage: Passage, line: Str) -> Bool {
-  names = words_of(cues(passage))
+  names = words_of(passage.cues)
   refusals.any(word => @has_word(word))
     or (@has_word("made") and @has_word("up"))
     or @is_skip_it()
@@ -156,7 +142,7 @@ pub fn Objection.judge(self, agreed: Version, slip: Change?, line: Str) -> Verdi
       (result is :right)
         == (@protests()
           or @misses_something()
-          or (any word in @said { words_of(cues(passage)).has(word) })
+          or (any word in @said { words_of(passage.cues).has(word) })
           or any word in @asked_for { words_of(line).has(word.text) })
     }
   }
@@ -164,7 +150,7 @@ pub fn Objection.judge(self, agreed: Version, slip: Change?, line: Str) -> Verdi
   // An added line goes for a refusal, for a protest that isn't about something missing, for just
   // naming it, or for reciting the agreed line, and for nothing else.
   claim if slip is some(:put_in(passage)) and @keeps_to(agreed) {
-    names = words_of(cues(passage))
+    names = words_of(passage.cues)
     (result is :right)
       == (@has_word("no")
         or @has_word("nope")

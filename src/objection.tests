@@ -78,7 +78,7 @@ test "a visitor leaves for a protest, but not for a welcome" {
   expect verdict([], :put_in(:linda), "you skipped a bit") == :unclear
 }
 
-// This is written apart from `cues`, which the claims on judge take as given.
+// This is written apart from Passage's `cues`, which the claims on judge take as given.
 table names_for(passage: Passage) -> Str {
   :packing  => "pack, packed, packs, packing, hungry, the food"
   :lighting => "a light"
@@ -108,7 +108,7 @@ fn reply_with(key_words: Str, agreed: Version, edit rng: random.Rng) -> Text {
     + omissions
     + articles
     + words_of("we that bit it leave out you like")
-    + Passage.all.flat_map(passage => words_of(cues(passage)))
+    + Passage.all.flat_map(passage => words_of(passage.cues))
     + Role.all.map(role => "{agreed.word(role)}")
   count = rng.below(8)
   var said = words_of(key_words) + rng.sample(others, count), reply = ""

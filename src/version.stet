@@ -3,17 +3,21 @@ import json { Json }
 import ./words { Origin, Role, role_of }
 
 // A line that can come or go. Dad can skip one of the book's, or bring in a visitor from work.
-pub table Passage | origin: Origin    | about: Str {
-  packing         | :book             | "packing something to eat"
-  lighting        | :book             | "taking a light"
-  scarf           | :book             | "Granny's scarf"
-  advice          | :book             | "saying please"
-  mat             | :book             | "the mat"
-  teeth           | :book             | "brushing teeth"
-  linda           | :work(:accounts)  | "Linda from Accounts"
-  printer         | :work(:printing)  | "the third-floor printer"
-  gary            | :work(:meetings)  | "Gary from Sales"
-  bus             | :work(:commuting) | "the rail replacement bus"
+//
+// Dad and the asides call it the bit `about` something. The child has two ways to name it. A
+// whisper has to pick it from all ten, so it takes just the one name, which is also how it's shown.
+// An objection is about the line that he has just got wrong, so any of its `cues` will do.
+pub table Passage | origin: Origin    | about: Str                 | whisper_name: Str | cues: Str {
+  packing         | :book             | "packing something to eat" | "food"            | "pack packed packs packing hungry food"
+  lighting        | :book             | "taking a light"           | "light"           | "light"
+  scarf           | :book             | "Granny's scarf"           | "scarf"           | "scarf granny"
+  advice          | :book             | "saying please"            | "please"          | "please advice"
+  mat             | :book             | "the mat"                  | "mat"             | "mat wipe wiped wipes"
+  teeth           | :book             | "brushing teeth"           | "teeth"           | "teeth brush brushed brushes"
+  linda           | :work(:accounts)  | "Linda from Accounts"      | "linda"           | "linda"
+  printer         | :work(:printing)  | "the third-floor printer"  | "printer"         | "printer"
+  gary            | :work(:meetings)  | "Gary from Sales"          | "gary"            | "gary"
+  bus             | :work(:commuting) | "the rail replacement bus" | "bus"             | "bus"
 }
 
 pub type Change = swap(Role, Text) | leave_out(Passage) | put_in(Passage)

@@ -8,30 +8,17 @@ pub type Whisper =
   | unclear
   | asks_for(Change)
 
-table line_name(passage: Passage) -> Str {
-  :packing  => "food"
-  :lighting => "light"
-  :scarf    => "scarf"
-  :advice   => "please"
-  :mat      => "mat"
-  :teeth    => "teeth"
-  :linda    => "linda"
-  :printer  => "printer"
-  :gary     => "gary"
-  :bus      => "bus"
-}
-
 // What she whispers to ask for the change.
 pub fn spelling(change: Change) -> Text {
   match change {
     :swap(_, word) => word
-    :put_in(passage) => line_name(passage)
-    :leave_out(passage) => "no {line_name(passage)}"
+    :put_in(passage) => passage.whisper_name
+    :leave_out(passage) => "no {passage.whisper_name}"
   }
 }
 
 fn line_named(name: Str) -> Passage? {
-  Passage.all.first_where(passage => line_name(passage) == name)
+  Passage.all.first_where(passage => passage.whisper_name == name)
 }
 
 // Returns none if the reply isn't a whisper.
