@@ -1,88 +1,15 @@
-// The conversation: takes each line that the child types, and returns the lines to print. Their
-// wording is all in patter.stet.
+// The conversation: takes each line that the child types, and returns the lines to print. What a
+// line means is in reply.stet, and the wording of the answers is in patter.stet.
 import random { Rng }
 import ./layout { paragraph }
 import ./memory { Memory }
 import ./night { Night, Outcome }
-import ./objection { Objection, as_phrase }
+import ./objection { Objection }
 import ./patter { Droop }
+import ./reply { understand }
 import ./story/plot { Ending, Plot }
 import ./whisper { Whisper }
-import ./words { Word, Workday, vocabulary }
-
-type Request =
-  | listen
-  | again
-  | think
-  | hints
-  | ours
-  | book
-  | help
-  | quit
-  | whisper(Whisper)
-  | object
-
-table request(typed: Str) -> Request {
-  "" or "y" or "yes" or "ok" or "okay" or "go on" or "keep" or "keep it" => :listen
-  "again"           => :again
-  "think"           => :think
-  "hint" or "hints" => :hints
-  "ours"            => :ours
-  "book"            => :book
-  "help" or "?"     => :help
-  "q" or "quit" or "exit" or "goodnight" or "good night" => :quit
-  else              => :object
-}
-
-// Unlike the words in `request`, these also count with a "?" at the end.
-table is_consent(phrase: Str) -> Bool {
-  "i don't mind" or "i don’t mind" or "i don‘t mind" or "i dont mind" => true
-  "why not" or "what happens next" => true
-  else                             => false
-}
-
-// The ways to say yes that NOTES.md gives. This is written apart from the tables, to judge them.
-spec fn says_yes(typed: Str) -> Bool {
-  word = typed.trim().lower_ascii().replace("…", "...").trim_chars(ascii_set(".!"))
-  phrase = as_phrase(typed)
-  word is "y" | "yes" | "ok" | "okay" | "go on" | "keep" | "keep it"
-    or phrase is "why not" | "what happens next"
-    or phrase is "i don't mind" | "i don’t mind" | "i don‘t mind" | "i dont mind"
-}
-
-fn understand(typed: Str) -> Request {
-  // Enter lets the line pass, and so does saying yes. Nothing else does.
-  claim (result is :listen) == (typed.trim().is_empty() or says_yes(typed))
-
-  if is_consent(as_phrase(typed)) { return :listen }
-
-  lower = typed.trim().lower_ascii()
-  bare = lower.replace("…", "...").trim_chars(ascii_set(".!"))
-
-  // A lone "!" mustn't be taken for silence, which would keep the slip.
-  requested = request(if bare.is_empty() { lower } else { bare })
-  if requested is :object and Whisper.parse(typed) is some(whispered) { return :whisper(whispered) }
-  requested
-}
-
-// Whether typing this is a correction that asks for just these story words.
-fn asks_for_just(typed: Str, wanted: [Word]) -> Bool {
-  understand(typed) is :object and Objection(typed).asked_for == wanted
-}
-
-// A proof can't work through Dad's reading of a reply, so the build tries each of these for it.
-const hears_every_word: Bool =
-  vocabulary.all(word => asks_for_just(word.text, [word]) and asks_for_just("{word.text}!", [word]))
-
-const hears_no: Bool =
-  ["no", "no!"].all(typed => asks_for_just(typed, []) and Objection(typed).has_word("no"))
-
-const hears_again: Bool = ["again", "again!"].all(typed => understand(typed) is :again)
-
-// No story word is mistaken for another, or for a request, as a new word "book" would be.
-claim hears_every_word
-claim hears_no
-claim hears_again
+import ./words { Workday }
 
 fn aside(text: Str) -> Text { paragraph("    ", "({text})") }
 

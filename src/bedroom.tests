@@ -1,8 +1,10 @@
 import ./helpers { any_version, version_with }
+import ./reply { words_of }
 import ./slips { Slip }
 import ./story/story
 import ./version { Change, Version, all_changes }
 import ./whisper { spelling }
+import ./words { vocabulary }
 
 // Returns a first night on which Dad has just said "wagon", and nothing else has been kept.
 fn at_the_wagon() -> Bedroom {
@@ -27,29 +29,6 @@ fn at_linda() -> Bedroom {
   room = after_listening(Memory {}, 155, 13)
   expect room.night.slip?.change == :put_in(:linda)
   room
-}
-
-test understand {
-  "think"       => :think
-  "Hints"       => :hints
-  "hint"        => :hints
-  " ours "      => :ours
-  "BOOK!"       => :book
-  "help"        => :help
-  "?"           => :help
-  "q"           => :quit
-  "exit"        => :quit
-  "Goodnight."  => :quit
-  "good night"  => :quit
-  "\r"          => :listen
-  "!"           => :object
-  "no book"     => :object
-  "again"       => :again
-  " AGAIN!!"    => :again
-  "Again…"      => :again
-  "again?"      => :object
-  "not again!"  => :object
-  "again again" => :object
 }
 
 test "a slip that's let pass is in the very next line" {
@@ -260,7 +239,7 @@ test "on any line, an answer only offers Enter as letting it pass, and 'Mm-hm.' 
 }
 
 fn story_words_in(text: Str) -> Set<Text> {
-  Set.of(objection.words_of(text).filter(word => words.role_of(word) is not none))
+  Set.of(words_of(text).filter(word => words.role_of(word) is not none))
 }
 
 test "Dad's apology and the hint give the agreed word, and not the book's" (seed: Int) {

@@ -1,36 +1,17 @@
-// Understands what the child says about a line, and judges it against the agreed version.
+// Picks out the key words of an objection, and judges it against the agreed version.
 import unicode
+import ./reply { articles, as_phrase, phrase_in, understand, words_of }
 import ./version { Change, Passage, Version }
-import ./words { Role, Word, vocabulary }
+import ./words { Role, Word, story_word, vocabulary }
 
 // "t" is what's left of the end of "isn't" or "didn't".
 const negations: List<Text> = ["not", "t", "isnt", "wasnt", "didnt", "doesnt", "never"]
-pub const articles: List<Text> = ["a", "an", "the"]
 const refusals: List<Text> = ["no", "nope", "wrong"]
 const protests: List<Text> = negations + refusals + ["n", "wait", "hey", "who", "what"]
 const omissions: List<Text> = ["skip", "skipped", "miss", "missed", "missing", "forgot", "left"]
 
-pub fn words_of(text: Str) -> List<Text> {
-  lower = text.lower_ascii()
-  var found = List<Text>()
-  for word in unicode.split_where(lower, c => not unicode.is_letter(c)) {
-    if not word.is_empty() { found.push(word) }
-  }
-
-  found
-}
-
-// The form in which a whole reply is compared with a set phrase, such as "skip it".
-pub fn as_phrase(typed: Str) -> Text {
-  typed.replace("…", "...").trim().trim_end_chars(ascii_set(".!?")).lower_ascii()
-}
-
 // `asked_for` has the story's words that were said, apart from those after a "not".
 pub data Objection { typed: Text, said: List<Text>, asked_for: List<Word> }
-
-pub fn story_word(text: Str) -> Word? {
-  vocabulary.first_where(word => word.text.trim_suffix("s") == text.trim_suffix("s"))
-}
 
 // A "not" doesn't reach past a pause. Beyond ASCII, any mark but a quote is one, such as "…" or
 // "😠".
@@ -55,13 +36,29 @@ pub fn Objection.new(text: Str) -> Objection {
   Objection { typed: text, said: words_of(text), asked_for }
 }
 
+// Whether typing this is a correction that asks for just these story words.
+fn asks_for_just(typed: Str, wanted: [Word]) -> Bool {
+  understand(typed) is :object and Objection(typed).asked_for == wanted
+}
+
+// A proof can't work through Dad's reading of a reply, so the build tries each of these for it.
+const hears_every_word: Bool =
+  vocabulary.all(word => asks_for_just(word.text, [word]) and asks_for_just("{word.text}!", [word]))
+
+const hears_no: Bool =
+  ["no", "no!"].all(typed => asks_for_just(typed, []) and Objection(typed).has_word("no"))
+
+// No story word is mistaken for another, or for a request, as a new word "book" would be.
+claim hears_every_word
+claim hears_no
+
 fn Objection.uses_any(self, choices: [Text]) -> Bool { @said.any(word => choices.has(word)) }
 
 pub fn Objection.has_word(self, word: Str) -> Bool { @said.has(word) }
 
 pub fn Objection.asks_for(self, text: Str) -> Bool { @asked_for.any(word => word.text == text) }
 
-fn Objection.is_skip_it(self) -> Bool { as_phrase(@typed) == "skip it" }
+fn Objection.is_skip_it(self) -> Bool { phrase_in(@typed) == :skip_it }
 
 fn Objection.is_complaint(self) -> Bool {
   @uses_any(protests) or @uses_any(omissions) or not @asked_for.is_empty()

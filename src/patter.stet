@@ -2,7 +2,8 @@
 // the order of a night.
 import ./layout { paragraph }
 import ./night { Outcome, WhisperVerdict, too_sleepy_to_leave }
-import ./objection { Verdict, words_of }
+import ./objection { Verdict }
+import ./reply { words_of }
 import ./slips { Sleepiness, Slip, asleep }
 import ./story/plot { Ending }
 import ./story/story

@@ -1,7 +1,6 @@
 // Understands what the child whispers in Dad's ear.
-import unicode
-import ./objection { articles, story_word }
 import ./version { Change, Passage }
+import ./words { story_word }
 
 pub type Whisper =
   | nothing  // She only wants to know what's waiting.
@@ -21,13 +20,8 @@ fn line_named(name: Str) -> Passage? {
   Passage.all.first_where(passage => passage.whisper_name == name)
 }
 
-// Returns none if the reply isn't a whisper.
-pub fn Whisper.parse(typed: Str) -> Whisper? {
-  lower = typed.lower_ascii()
-  said = unicode
-    .split_where(lower, c => not unicode.is_letter(c) and not unicode.is_digit(c))
-    .filter(word => not word.is_empty() and not articles.has(word))
-
+// Takes a reply's words, as reply.stet splits them. Returns none if they aren't a whisper.
+pub fn Whisper.parse(said: [Str]) -> Whisper? {
   match said {
     ["whisper"] => :nothing
     ["whisper", text] if story_word(text) is some(word) => :asks_for(:swap(word.role, word.text))

@@ -198,6 +198,11 @@ pub const vocabulary: List<Word> = Role.all.flat_map(role => role.words())
 
 pub fn role_of(text: Str) -> Role? { vocabulary.first_where(word => word.text == text)?.role }
 
+// The word that the child means, who may add an "s" to it or drop one.
+pub fn story_word(text: Str) -> Word? {
+  vocabulary.first_where(word => word.text.trim_suffix("s") == text.trim_suffix("s"))
+}
+
 test "no word belongs to two roles" {
   for word in vocabulary { expect role_of(word.text) == word.role }
   expect role_of("aardvark") is none

@@ -1,3 +1,29 @@
+import ./version { Passage }
+import ./whisper { spelling }
+
+test understand {
+  "think"       => :think
+  "Hints"       => :hints
+  "hint"        => :hints
+  " ours "      => :ours
+  "BOOK!"       => :book
+  "help"        => :help
+  "?"           => :help
+  "q"           => :quit
+  "exit"        => :quit
+  "Goodnight."  => :quit
+  "good night"  => :quit
+  "\r"          => :listen
+  "!"           => :object
+  "no book"     => :object
+  "again"       => :again
+  " AGAIN!!"    => :again
+  "Again…"      => :again
+  "again?"      => :object
+  "not again!"  => :object
+  "again again" => :object
+}
+
 test "capitals, marks and articles make no difference to a whisper" {
   typed = each(
     "whisper moose",
@@ -6,12 +32,12 @@ test "capitals, marks and articles make no difference to a whisper" {
     "whisper—an moose 🤫",
     "a whisper: moose",
   )
-  expect Whisper.parse(typed) == :asks_for(:swap(:hero, "moose"))
+  expect whisper_in(typed) == :asks_for(:swap(:hero, "moose"))
 }
 
 test "a story word can gain or lose an s" {
-  expect Whisper.parse("whisper sock") == :asks_for(:swap(:hoard, "socks"))
-  expect Whisper.parse("whisper lambs") == :asks_for(:swap(:light, "lamb"))
+  expect whisper_in("whisper sock") == :asks_for(:swap(:hoard, "socks"))
+  expect whisper_in("whisper lambs") == :asks_for(:swap(:light, "lamb"))
 }
 
 test "a line's name puts it in, and with 'no' leaves it out" {
@@ -27,18 +53,18 @@ test "a line's name puts it in, and with 'no' leaves it out" {
     ("gary", :gary),
     ("bus", :bus),
   )
-  expect Whisper.parse("whisper the {name}") == :asks_for(:put_in(line))
-  expect Whisper.parse("whisper no {name}") == :asks_for(:leave_out(line))
+  expect whisper_in("whisper the {name}") == :asks_for(:put_in(line))
+  expect whisper_in("whisper no {name}") == :asks_for(:leave_out(line))
 }
 
 test "every change can be whispered as it's shown" {
   for change in version.all_changes {
-    expect Whisper.parse("whisper {spelling(change)}") == :asks_for(change)
+    expect whisper_in("whisper {spelling(change)}") == :asks_for(change)
   }
 }
 
 test "a whisper may have nothing in it" {
-  expect Whisper.parse(each("whisper", "WHISPER?", "whisper the...")) == :nothing
+  expect whisper_in(each("whisper", "WHISPER?", "whisper the...")) == :nothing
 }
 
 test "a whisper has to ask for just one slip" {
@@ -59,10 +85,10 @@ test "a whisper has to ask for just one slip" {
     "quit",
     "42",
   )
-  expect Whisper.parse("whisper {rest}") == :unclear
+  expect whisper_in("whisper {rest}") == :unclear
 }
 
 test "a reply is only a whisper if that's its first word" {
   typed = each("", "the", "lamb", "no, whisper lamb", "whispered", "whispers lamb", "whisperlamb")
-  expect Whisper.parse(typed) is none
+  expect whisper_in(typed) is none
 }
