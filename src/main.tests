@@ -10,19 +10,87 @@ const book_bytes: [u8] = embed "../test/book.txt"
 const printed_book: Text = book_bytes.utf8_lossy()
 const save_file = "state/bedtime/memory.json"
 
-// With this seed, Dad's first slip is "wagon", on the sixth line.
-const wagon_night = "--seed 35"
-const past_the_wagon: Text = "\n".repeat(6)
-
 fn at_home(scene: fn()) {
   scenarios.run(main, autostart: false, settings: ["XDG_STATE_HOME=state"], scene: scene)
 }
 
-fn start_and_keep_the_wagon() -> HostProcess {
-  game = start_command(wagon_night)
-  game.type_text(past_the_wagon)
-  expect becomes_true(1m, () => game.stdout().contains("wheel ruts"))
+// What's typed
+
+fn enters(count: Int) -> Text { "\n".repeat(count) }
+
+// Each reply comes after its number of Enters.
+fn typing(replies: [(Int, Text)]) -> Text {
+  replies.map(((count, reply)) => "{enters(count)}{reply}\n").join("")
+}
+
+// With this seed, Dad's first slip is "wagon", on the sixth line.
+const wagon_night = "--seed 35"
+const up_to_the_wagon: Text = enters(5)
+const past_the_wagon: Text = enters(6)
+
+// With seed 8, this corrects every slip, and stops on the line before "The end."
+const up_to_goodnight: Text = typing([
+  (13, "owl!"),
+  (5, "boat!"),
+  (2, "troll!"),
+  (3, "mountain!"),
+  (10, "dark!"),
+  (9, "stars!"),
+]) + enters(5)
+
+// What's heard
+
+// Plays a night. Returns what was printed from the story's first line on.
+fn night_heard(seed: Int, typed: Str) -> Text {
+  run = run_command("--seed {seed}", input: typed)
+  expect run.exit_code == 0
+  run.stdout.cut_text("Budge up.'\n\n").1 else panic("Dad never began")
+}
+
+// Plays a night and quits. Returns what was printed from the story's first line until then.
+fn story_heard(seed: Int, typed: Str) -> Text {
+  night_heard(seed, "{typed}quit\n").cut_text("\nYour eyes close first.").0
+}
+
+// A game that's left running
+
+fn wait_for(game: HostProcess, text: Str) {
+  expect becomes_true(1m, () => game.stdout().contains(text))
+}
+
+// Returns once Dad has printed `until`, which by default is in his first line.
+fn start_game(arguments: Str, typed: Str = "", until: Str = "Once upon a time") -> HostProcess {
+  game = start_command(arguments)
+  game.type_text(typed)
+  wait_for(game, until)
   game
+}
+
+fn kill_game(game: HostProcess) {
+  game.signal(:kill)
+  _ = game.wait_for_exit(1m)
+}
+
+// What's saved
+
+// Each Str is the inside of a JSON list. With no `whispers`, it's a memory from before they came
+// in.
+fn memory_with(
+  nights: Int = 1,
+  swapped: Str = "",
+  told: Str = "",
+  endings: Str = "",
+  whispers: Str? = none,
+) -> Text {
+  agreed = `{"swapped":[` + swapped + `],"told":[` + told + `]}`
+  ear = if whispers is some(waiting) { `,"whispers":[` + waiting + "]" } else { "" }
+  `{"nights":` + "{nights}" + `,"agreed":` + agreed + `,"endings":[` + endings + "]" + ear + "}"
+}
+
+const wagon_and_ramp = `["beast","wagon"],["light","ramp"]`
+
+fn disk_contents() -> (Map<Text, List<u8>>, Map<Text, Bool>) {
+  main_host().edit_disk(disk => (disk.files, disk.folders))
 }
 
 test "the book can be read without playing" with scenarios {
@@ -64,21 +132,14 @@ test "once a skip is corrected, Dad may slip on the line that he had jumped to" 
     """
   kept = "Dad zzz.......  Then off she scampered, following the scorch marks."
   (reply, answer, light): (Text, Text, Text) =
-    each(("lamp!\n\n", corrected, "lamp"), ("\n", kept, "stamp"))
+    each(("lamp!\n{enters(1)}", corrected, "lamp"), (enters(1), kept, "stamp"))
   at_home(() => {
-    tonight = run_command("--seed 25", input: "\n".repeat(8) + "no!\n\n{reply}quit\n")
+    tonight = run_command("--seed 25", input: "{enters(8)}no!\n{enters(1)}{reply}quit\n")
     expect tonight.exit_code == 0
     expect tonight.stdout.contains("{up_to_the_stamp}\n{answer}\nYour eyes close first.")
     expect tonight.stdout.contains("It's 'stamp' now, and not 'lamp'.") == (light == "stamp")
     expect run_command("ours").stdout.contains("had knitted.\n  She took her little {light},")
   })
-}
-
-const wagon_and_ramp = `["beast","wagon"],["light","ramp"]`
-
-fn save_two_nights(swapped: Str, told: Str = "") {
-  agreed = `{"swapped":[` + swapped + `],"told":[` + told + `]}`
-  write_file(save_file, `{"nights":2,"agreed":` + agreed + `,"endings":[]}`)
 }
 
 test "the wagon who rutted the lawn only has to take off his brake" with scenarios {
@@ -87,7 +148,7 @@ test "the wagon who rutted the lawn only has to take off his brake" with scenari
     (`,["hero","moose"],["prize","spoon"],["peak","fountain"],["fear","shark"]`, `["bus",true]`),
   )
   at_home(() => {
-    save_two_nights(wagon_and_ramp + more_swapped, told)
+    write_file(save_file, memory_with(2, wagon_and_ramp + more_swapped, told))
     ours = run_command("ours").stdout
     expect ours.contains("he had left wheel ruts all across the lawn.")
     expect ours.contains(
@@ -111,7 +172,7 @@ test "posting his fear leaves the beast with one more, if he has the baboon" wit
     (`["prize","spoon"],["light","stamp"]`, with_spoon),
   )
   at_home(() => {
-    save_two_nights(swapped)
+    write_file(save_file, memory_with(2, swapped))
     expect run_command("ours").stdout.contains("posted it to Australia.\n  {outcome}\n")
   })
 }
@@ -129,8 +190,8 @@ test "a seeded night has its usual slips on the way to 'Downhill All the Way'" w
   ]
   typed = typing(corrections)
   at_home(() => {
-    save_two_nights(wagon_and_ramp)
-    tonight = run_command("--seed 1", input: typed + "\n".repeat(4)).stdout
+    write_file(save_file, memory_with(nights: 2, swapped: wagon_and_ramp))
+    tonight = run_command("--seed 1", input: typed + enters(4)).stdout
     hints = tonight.lines().filter_map(line => line.strip_prefix("    (He ")?.trim_suffix(")"))
     expect hints.join("\n") == """
       said 'dragon'. It's supposed to be 'wagon'.
@@ -153,9 +214,9 @@ test "a seeded night has its usual slips on the way to 'Downhill All the Way'" w
 }
 
 test "a memory that an earlier build saved still opens" with scenarios {
+  (swapped, told, endings) = (`["beast","flagon"]`, `["scarf",false],["gary",true]`, `"lodger"`)
   at_home(() => {
-    agreed = `{"swapped":[["beast","flagon"]],"told":[["scarf",false],["gary",true]]}`
-    write_file(save_file, `{"nights":6,"agreed":` + agreed + `,"endings":["lodger"]}`)
+    write_file(save_file, memory_with(6, swapped, told, endings))
     ours = run_command("ours").stdout
     expect ours.starts_with("Mabel and the Flagon")
     expect ours.contains("Gary from Sales") and not ours.contains("scarf")
@@ -163,8 +224,7 @@ test "a memory that an earlier build saved still opens" with scenarios {
     tonight = run_command("", input: "whisper\n").stdout
     expect tonight.contains("night 7") and tonight.contains("meetings since nine")
     expect tonight.contains("(There's nothing in Dad's ear.)")
-    expect read_file(save_file)
-      == `{"nights":7,"agreed":` + agreed + `,"endings":["lodger"],"whispers":[]}`
+    expect read_file(save_file) == memory_with(7, swapped, told, endings, whispers: "")
   })
 }
 
@@ -182,26 +242,23 @@ test "the memory is in the first of the usual folders that's set" with scenarios
 
 test "a kept slip survives the game being killed" with scenarios {
   at_home(() => {
-    game = start_and_keep_the_wagon()
-    game.signal(:kill)
-    _ = game.wait_for_exit(1m)
+    game = start_game(wagon_night, past_the_wagon, until: "wheel ruts")
+    kill_game(game)
     expect run_command("").stdout.contains("Mabel and the Wagon")
   })
 }
 
 test "a night that's stopped before any reply still counts" with scenarios {
   at_home(() => {
-    game = start_command(wagon_night)
-    expect becomes_true(1m, () => game.stdout().contains("Once upon a time"))
-    game.signal(:kill)
-    _ = game.wait_for_exit(1m)
+    game = start_game(wagon_night)
+    kill_game(game)
     expect run_command("").stdout.contains("night 2")
   })
 }
 
 test "a second game is turned away, but both versions can still be read" with scenarios {
   at_home(() => {
-    game = start_and_keep_the_wagon()
+    game = start_game(wagon_night, past_the_wagon, until: "wheel ruts")
     expect run_command("") == CommandResult {
       exit_code: 1,
       stderr: "bedtime: Dad is already reading in another terminal\n",
@@ -214,21 +271,15 @@ test "a second game is turned away, but both versions can still be read" with sc
   })
 }
 
-fn start_on_the_first_line(arguments: Str) -> HostProcess {
-  game = start_command(arguments)
-  expect becomes_true(1m, () => game.stdout().contains("Once upon a time"))
-  game
-}
-
 test "a game whose folder was deleted doesn't save over the next game's moose" with scenarios {
   at_home(() => {
-    first = start_on_the_first_line("--save dad --seed 3")
+    first = start_game("--save dad --seed 3")
     main_host().run_function(() => io.remove_tree("dad"))
-    second = start_on_the_first_line("--save dad --seed 9")
+    second = start_game("--save dad --seed 9")
     second.type_text("\n")
-    expect becomes_true(1m, () => second.stdout().contains("She lived"))
+    wait_for(second, "She lived")
 
-    first.type_text("\n\n\n\nquit\n")
+    first.type_text("{enters(4)}quit\n")
     expect first.wait_for_exit(1m) == 1
     expect first.stdout().ends_with("(He said 'budget'. It's supposed to be 'moon'.)\n")
     expect first.stderr().contains("memory.json")
@@ -257,9 +308,7 @@ test "'ours' works while the very first night is being saved" with scenarios {
 
 test "Dad doesn't read on from a slip that couldn't be saved" with scenarios {
   at_home(() => {
-    game = start_command(wagon_night)
-    game.type_text("\n".repeat(5))
-    expect becomes_true(1m, () => game.stdout().contains("green wagon"))
+    game = start_game(wagon_night, up_to_the_wagon, until: "green wagon")
     scenarios.set_disk_fault(:full)
     game.type_text("\n")
     expect game.wait_for_exit(1m) == 1
@@ -272,11 +321,9 @@ test "Dad doesn't read on from a slip that couldn't be saved" with scenarios {
 test "whispers survive the game being killed, in order, and tomorrow allows three more"
     with scenarios {
   at_home(() => {
-    game = start_command(wagon_night)
-    game.type_text("whisper pug\nwhisper no scarf\nwhisper gary\n")
-    expect becomes_true(1m, () => game.stdout().contains("You whisper 'gary'"))
-    game.signal(:kill)
-    _ = game.wait_for_exit(1m)
+    typed = "whisper pug\nwhisper no scarf\nwhisper gary\n"
+    game = start_game(wagon_night, typed, until: "You whisper 'gary'")
+    kill_game(game)
     expect (read_file(save_file) else "").ends_with(
       `"whispers":[{"swap":["gift","pug"]},{"leave_out":"scarf"},{"put_in":"gary"}]}`
     )
@@ -288,8 +335,7 @@ test "whispers survive the game being killed, in order, and tomorrow allows thre
 
 test "a whisper that couldn't be saved isn't answered" with scenarios {
   at_home(() => {
-    game = start_command(wagon_night)
-    expect becomes_true(1m, () => game.stdout().contains("Once upon a time"))
+    game = start_game(wagon_night)
     scenarios.set_disk_fault(:full)
     game.type_text("whisper lamb\n")
     expect game.wait_for_exit(1m) == 1
@@ -297,17 +343,11 @@ test "a whisper that couldn't be saved isn't answered" with scenarios {
   })
 }
 
-// This has every part, so it can only be refused for what's put in it.
-fn memory_with(nights: Str = "1", swapped: Str = "", whispers: Str = "") -> Text {
-  agreed = `{"swapped":[` + swapped + `],"told":[]}`
-  `{"nights":` + nights + `,"agreed":` + agreed + `,"endings":[],"whispers":[` + whispers + `]}`
-}
-
 test "whatever count is saved, the next night is played or the file is left alone" (drawn: Int)
     with scenarios {
   nights = each(drawn, Size.largest() - 1, Size.largest(), Size.largest() + 1)
   at_home(() => {
-    saved = memory_with(nights: "{nights}")
+    saved = memory_with(nights, whispers: "")
     write_file(save_file, saved)
     run = run_command("", input: "\n")
     if 0 <= nights < Size.largest() {
@@ -322,9 +362,9 @@ test "whatever count is saved, the next night is played or the file is left alon
 test "a damaged memory is reported and left alone" with scenarios {
   damaged = each(
     "",
-    memory_with(nights: "-1"),
-    memory_with(nights: "72057594037927936"),
-    memory_with(swapped: `["beast","towel"]`),
+    memory_with(nights: -1, whispers: ""),
+    memory_with(nights: 72057594037927936, whispers: ""),
+    memory_with(swapped: `["beast","towel"]`, whispers: ""),
     memory_with(whispers: `{"swap":["beast","towel"]}`),
     memory_with(whispers: `{"swap":["beast","dragon"]}`),
     memory_with(whispers: `{"leave_out":"linda"}`),
@@ -359,7 +399,7 @@ fn Obstacle.set_up(self) {
   match self {
     :folder => write_file("{save_file}/keep", "x")
     :denied => {
-      save_two_nights(wagon_and_ramp)
+      write_file(save_file, memory_with(nights: 2, swapped: wagon_and_ramp))
       write_only = 0o200
       main_host().run_function(() => file_details.chmod(save_file, write_only))
     }
@@ -379,7 +419,7 @@ test "a memory that can't be opened is reported and left alone" with scenarios {
   obstacle = each(Obstacle.all)
   at_home(() => {
     obstacle.set_up()
-    files = main_host().edit_disk(disk => disk.files)
+    disk_before = disk_contents()
     for command in ["ours", wagon_night] {
       refused = run_command(command, input: past_the_wagon)
       expect refused.exit_code == 1 and refused.stdout == ""
@@ -387,7 +427,7 @@ test "a memory that can't be opened is reported and left alone" with scenarios {
     }
 
     expect run_command("book") == CommandResult { stdout: printed_book }
-    expect main_host().edit_disk(disk => disk.files) == files
+    expect disk_contents() == disk_before
   })
 }
 
@@ -398,14 +438,14 @@ test "a save folder that's a broken link counts as missing" with scenarios {
       file_details.make_symlink("moved", "state/bedtime")
     })
 
-    files = main_host().edit_disk(disk => disk.files)
+    disk_before = disk_contents()
     expect run_command("ours") == CommandResult { stdout: printed_book }
     expect run_command(wagon_night, input: past_the_wagon).exit_code == 1
-    expect main_host().edit_disk(disk => disk.files) == files
+    expect disk_contents() == disk_before
   })
 }
 
-const backup = `{"nights":40,"agreed":{"swapped":[["hero","grouse"]],"told":[]},"endings":[]}`
+const backup: Text = memory_with(nights: 40, swapped: `["hero","grouse"]`)
 
 // What somebody else may do to the memory while a game is open.
 type Meddling =
@@ -455,55 +495,48 @@ fn Meddling.happen(self) {
   }
 }
 
-// Starts a first night, and waits until Dad has answered all that's typed.
-fn start_and_type(arguments: Str, typed: Str) -> HostProcess {
-  game = start_command(arguments)
-  game.type_text("{typed}think\n")
-  expect becomes_true(1m, () => game.stdout().contains("(It goes: "))
-  game
-}
-
 test "whatever was done to the memory, a game with something to save stops and leaves it alone"
     with scenarios {
   meddling = each(meddlings)
   (arguments, typed, reply): (Text, Text, Text) = each(
-    (wagon_night, "\n".repeat(5), ""),                          // A kept slip.
-    (wagon_night, past_the_wagon, "whisper pug"),               // A new whisper.
-    ("--seed 1", "whisper wagon" + "\n".repeat(6), "dragon!"),  // A whisper that's used up.
-    ("--seed 8", up_to_goodnight, ""),                          // An ending.
+    (wagon_night, up_to_the_wagon, ""),                     // A kept slip.
+    (wagon_night, past_the_wagon, "whisper pug"),           // A new whisper.
+    ("--seed 1", "whisper wagon\n{enters(5)}", "dragon!"),  // A whisper that's used up.
+    ("--seed 8", up_to_goodnight, ""),                      // An ending.
   )
   at_home(() => {
-    game = start_and_type(arguments, typed)
+    // The answer to "think" shows that Dad has answered all that came before it.
+    game = start_game(arguments, "{typed}think\n", until: "(It goes: ")
     heard = game.stdout()
     meddling.happen()
-    disk_before = main_host().edit_disk(disk => (disk.files, disk.folders))
+    disk_before = disk_contents()
 
     game.type_text("{reply}\nquit\n")
     expect game.wait_for_exit(1m) == 1
     expect game.stdout() == heard and game.stderr().contains("memory.json")
-    expect main_host().edit_disk(disk => (disk.files, disk.folders)) == disk_before
+    expect disk_contents() == disk_before
   })
 }
 
 test "a game with nothing more to save leaves somebody else's memory alone" with scenarios {
   meddling = each(meddlings)
   at_home(() => {
-    game = start_and_type(wagon_night, past_the_wagon)
+    game = start_game(wagon_night, "{past_the_wagon}think\n", until: "(It goes: ")
     meddling.happen()
-    disk_before = main_host().edit_disk(disk => (disk.files, disk.folders))
+    disk_before = disk_contents()
 
-    game.type_text("no!\nagain\n\nquit\n")
+    game.type_text("no!\nagain\n{enters(1)}quit\n")
     expect game.wait_for_exit(1m) == 0
-    expect main_host().edit_disk(disk => (disk.files, disk.folders)) == disk_before
+    expect disk_contents() == disk_before
   })
 }
 
 test "of two games that last saw the same memory, only the first to save goes on" with scenarios {
   operation = each(1..=30)
   at_home(() => {
-    first = start_on_the_first_line("--seed 3")
+    first = start_game("--seed 3")
     Meddling.delete_folder.happen()
-    second = start_on_the_first_line("--seed 3")
+    second = start_game("--seed 3")
 
     // The second game gets its whisper at each point of the first one's save, or else after it.
     (_, during) = sim.pause_at_file_operation(
@@ -553,7 +586,10 @@ test "a backup that's restored as a game starts is only lost in the instant befo
     var fates = List<Text>()
     loop {
       main_host().run_function(() => io.remove_tree("state"))
-      if not is_first_night { save_two_nights(wagon_and_ramp) }
+      if not is_first_night {
+        write_file(save_file, memory_with(nights: 2, swapped: wagon_and_ramp))
+      }
+
       fate = fate_of_backup(fates.size + 1) else break
       fates.push(fate)
     }
@@ -563,18 +599,6 @@ test "a backup that's restored as a game starts is only lost in the instant befo
     fates.dedup()
     expect fates == ["is played", "stops the game", "is lost", "comes after the save"]
   })
-}
-
-// Plays a night. Returns what was printed from the story's first line on.
-fn night_heard(seed: Int, typed: Str) -> Text {
-  run = run_command("--seed {seed}", input: typed)
-  expect run.exit_code == 0
-  run.stdout.cut_text("Budge up.'\n\n").1 else panic("Dad never began")
-}
-
-// Plays a night and quits. Returns what was printed from the story's first line until then.
-fn story_heard(seed: Int, typed: Str) -> Text {
-  night_heard(seed, "{typed}quit\n").cut_text("\nYour eyes close first.").0
 }
 
 const home_to_lawn = """
@@ -591,7 +615,7 @@ const home_to_lawn = """
 test "a whisper comes up tonight if its line is still to come, and otherwise tomorrow"
     with scenarios {
   at_home(() => {
-    expect story_heard(1, "whisper wagon\n\n\n\n\n\n\nwhisper\n") == """
+    expect story_heard(1, "whisper wagon\n{enters(6)}whisper\n") == """
       Dad z.........  Once upon a time there was a small, brave mouse called Mabel.
           (You whisper 'wagon' in Dad's ear.)
       Dad z.........  She lived at the bottom of the garden, in an old boot.
@@ -622,11 +646,9 @@ test "a whisper comes up tonight if its line is still to come, and otherwise tom
 
 test "a whispered skip is corrected, and the word that replaced another is kept" with scenarios {
   at_home(() => {
-    write_file(save_file, `{"nights":1,"agreed":{"swapped":[],"told":[]},"endings":[]}`)
-    expect story_heard(
-      17,
-      "whisper lamb\nwhisper no scarf\nwhisper stamp\nwhisper\n\n\n\n\n\n\n\n\nno!\n\n\nwhisper\n",
-    ) == """
+    write_file(save_file, memory_with(nights: 1))
+    whispers = "whisper lamb\nwhisper no scarf\nwhisper stamp\nwhisper\n"
+    expect story_heard(17, "{whispers}{enters(8)}no!\n{enters(2)}whisper\n") == """
       Dad z.........  Once upon a time there was a small, brave mouse called Mabel.
           (You whisper 'lamb' in Dad's ear.)
           (You whisper 'no scarf' in Dad's ear.)
@@ -648,8 +670,8 @@ test "a whispered skip is corrected, and the word that replaced another is kept"
 
 test "a whispered slip that's neither kept nor corrected is made again tomorrow" with scenarios {
   at_home(() => {
-    write_file(save_file, `{"nights":2,"agreed":{"swapped":[],"told":[]},"endings":[]}`)
-    expect story_heard(187, "whisper no light\nwhisper lamb\n\n\n\n\n\n\n\n\n\n") == """
+    write_file(save_file, memory_with(nights: 2))
+    expect story_heard(187, "whisper no light\nwhisper lamb\n{enters(9)}") == """
       Dad z.........  Once upon a time there was a small, brave mouse called Mabel.
           (You whisper 'no light' in Dad's ear.)
           (You whisper 'lamb' in Dad's ear.)
@@ -660,7 +682,7 @@ test "a whispered slip that's neither kept nor corrected is made again tomorrow"
           (He has skipped the bit about taking a light.)
       """
 
-    expect story_heard(17, "whisper\n\n\n\n\n\n\n\n\n\nno!\n\nwhisper\n") == """
+    expect story_heard(17, "whisper\n{enters(9)}no!\n{enters(1)}whisper\n") == """
       Dad z.........  Once upon a time there was a small, brave mouse called Mabel.
           (In Dad's ear: no light, lamb.)
       {home_to_lawn}
@@ -678,11 +700,8 @@ test "a whispered slip that's neither kept nor corrected is made again tomorrow"
 
 test "a whisper can turn a laptop into a lamb" with scenarios {
   at_home(() => {
-    write_file(
-      save_file,
-      `{"nights":3,"agreed":{"swapped":[["light","laptop"]],"told":[]},"endings":[]}`,
-    )
-    expect story_heard(17, "whisper lamb\n\n\n\n\n\n\n\n\n\n\n") == """
+    write_file(save_file, memory_with(nights: 3, swapped: `["light","laptop"]`))
+    expect story_heard(17, "whisper lamb\n{enters(10)}") == """
       Dad z.........  Once upon a time there was a small, brave mouse called Mabel.
           (You whisper 'lamb' in Dad's ear.)
       {home_to_lawn}
@@ -697,11 +716,9 @@ test "a whisper can turn a laptop into a lamb" with scenarios {
 
 test "whispers leave a skip waiting, and only bring in today's visitor" with scenarios {
   at_home(() => {
-    write_file(save_file, `{"nights":4,"agreed":{"swapped":[],"told":[]},"endings":[]}`)
-    expect story_heard(
-      1,
-      "\n\n\n\n\n\n\nwhisper no linda\nwhisper Gary\nwhisper Linda\nno!\n\n\n\n\n\n\nno!\nwhisper\n",
-    ) == """
+    write_file(save_file, memory_with(nights: 4))
+    whispers = "whisper no linda\nwhisper Gary\nwhisper Linda\n"
+    expect story_heard(1, "{enters(7)}{whispers}no!\n{enters(6)}no!\nwhisper\n") == """
       Dad z.........  Once upon a time there was a small, brave mouse called Mabel.
       {home_to_lawn}
       Dad zz........  She put on the red scarf that Granny had knitted.
@@ -730,7 +747,7 @@ test "whispers leave a skip waiting, and only bring in today's visitor" with sce
 
 test "after 'leave her out', I'm told that Enter would let Linda pass" with scenarios {
   at_home(() => {
-    expect story_heard(3, "whisper linda" + "\n".repeat(13) + "leave her out\nno!\n").ends_with("""
+    expect story_heard(3, "whisper linda\n{enters(12)}leave her out\nno!\n").ends_with("""
           (There isn't supposed to be a bit about Linda from Accounts.)
       Dad zzz.......  'Mm-hm.'
           (Enter lets it pass. To object, say 'no!' or the right word. Or type help.)
@@ -769,7 +786,7 @@ test "on the first line Dad only repeats himself, and 'not again!' is an objecti
 
 test "the line that Dad goes back to can be answered like any other" with scenarios {
   at_home(() => {
-    expect story_heard(35, "\n\n\nAGAIN!\nthink\nno!\n") == """
+    expect story_heard(35, "{enters(3)}AGAIN!\nthink\nno!\n") == """
       Dad z.........  Once upon a time there was a small, brave mouse called Mabel.
       Dad z.........  She lived at the bottom of the garden, in an old boot.
       Dad z.........  It kept out the rain, and on cold nights she did up the laces.
@@ -783,7 +800,7 @@ test "the line that Dad goes back to can be answered like any other" with scenar
 
 test "Dad only goes back from a slip once it has been corrected" with scenarios {
   at_home(() => {
-    expect story_heard(35, "\n\n\n\n\nagain!\ndragon!\nagain\n").ends_with("""
+    expect story_heard(35, "{enters(5)}again!\ndragon!\nagain\n").ends_with("""
       Dad zz........  It had been stolen by a great green wagon.
           (He said 'wagon'. It's supposed to be 'dragon'.)
       Dad zz........  It had been stolen by a great green wagon.
@@ -799,7 +816,7 @@ test "Dad only goes back from a slip once it has been corrected" with scenarios 
 
 test "with hints off, Dad repeats an added line without one" with scenarios {
   at_home(() => {
-    expect story_heard(155, "\n".repeat(13) + "hints\nagain\nagain\n").ends_with("""
+    expect story_heard(155, "{enters(13)}hints\nagain\nagain\n").ends_with("""
           (There isn't supposed to be a bit about Linda from Accounts.)
           (Hints are off.)
       Dad zzz.......  Behind a tree stood Linda from Accounts, who said she had
@@ -811,11 +828,6 @@ test "with hints off, Dad repeats an added line without one" with scenarios {
       """)
     expect run_command("ours").stdout == printed_book
   })
-}
-
-// Each reply comes after its number of Enters.
-fn typing(replies: [(Int, Text)]) -> Text {
-  replies.map(((enters, reply)) => "\n".repeat(enters) + "{reply}\n").join("")
 }
 
 test "Dad droops on the way back, with the lines to go counted from there" with scenarios {
@@ -832,7 +844,7 @@ test "Dad droops on the way back, with the lines to go counted from there" with 
     (0, "again"),
   ])
   at_home(() => {
-    expect story_heard(35, typed + "\n\n").ends_with("""
+    expect story_heard(35, typed + enters(2)).ends_with("""
       Dad zzz.......  A big, round tear rolled down the wagon's mudguard.
           (Dad yawns so widely that you can see his fillings. 17 lines to go.)
       Dad zzzz......  'Please,' said Mabel, remembering the owl, 'may we have our
@@ -846,19 +858,11 @@ test "Dad droops on the way back, with the lines to go counted from there" with 
   })
 }
 
-// With seed 8, this corrects every slip, and stops on the line before "The end."
-const up_to_goodnight: Text = typing([
-  (13, "owl!"),
-  (5, "boat!"),
-  (2, "troll!"),
-  (3, "mountain!"),
-  (10, "dark!"),
-  (9, "stars!"),
-]) + "\n".repeat(5)
+const back_and_on: Text = "again\n{enters(1)}"
 
 test "a child who corrects everything can get Dad to stay" with scenarios {
   at_home(() => {
-    tonight = run_command("--seed 8", input: up_to_goodnight + "again\n\n".repeat(3) + "\n")
+    tonight = run_command("--seed 8", input: up_to_goodnight + back_and_on.repeat(3) + enters(1))
     expect tonight.exit_code == 0
     expect tonight.stdout.ends_with("""
       Dad zzzzzz....  She pulled the blanket up to her chin.
@@ -887,7 +891,7 @@ test "a child who corrects everything can get Dad to stay" with scenarios {
 
 test "a child who overdoes it sends Dad to sleep" with scenarios {
   at_home(() => {
-    tonight = run_command("--seed 8", input: up_to_goodnight + "again\n\n".repeat(9))
+    tonight = run_command("--seed 8", input: up_to_goodnight + back_and_on.repeat(9))
     expect tonight.exit_code == 0
     expect tonight.stdout.ends_with("""
           (Dad lies down beside you, just to rest his back. 1 line to go.)
@@ -923,11 +927,11 @@ test "only a slip that was let pass tonight has me told to correct him more" wit
   )
   at_home(() => {
     if earlier_slips != "" {
-      agreed = `{"swapped":[` + earlier_slips + `],"told":[]}`
-      write_file(save_file, `{"nights":4,"agreed":` + agreed + `,"endings":[]}`)
+      write_file(save_file, memory_with(nights: 4, swapped: earlier_slips))
     }
 
-    tonight = run_command("--seed 9", input: "{first_reply}\nboot!\n" + "again\n\n".repeat(27))
+    typed = "{first_reply}{enters(1)}boot!\n" + back_and_on.repeat(27)
+    tonight = run_command("--seed 9", input: typed)
     expect tonight.exit_code == 0
     expect tonight.stdout.contains("""
       Dad zzzzzzzzzz  'And then... the... mmf.'
@@ -1017,8 +1021,9 @@ test "a whisper needs a line's own name, where an objection only has to point at
 }
 
 test "when Dad's eye strays to the book's word, only the agreed one corrects him" with scenarios {
+  saved = memory_with(nights: 2, swapped: `["hero","moose"],["gift","slug"]`, told: `["gary",true]`)
   at_home(() => {
-    save_two_nights(`["hero","moose"],["gift","slug"]`, `["gary",true]`)
+    write_file(save_file, saved)
     tonight = run_command("--seed 16", input: "grouse\nmoose!\nexit\n")
     expect tonight.exit_code == 0
     expect tonight.stdout == """
@@ -1046,7 +1051,7 @@ test "when Dad's eye strays to the book's word, only the agreed one corrects him
 
 test "with an ending heard, hints are off until I ask, and '?' brings the help" with scenarios {
   at_home(() => {
-    write_file(save_file, `{"nights":4,"agreed":{"swapped":[],"told":[]},"endings":["lodger"]}`)
+    write_file(save_file, memory_with(nights: 4, endings: `"lodger"`))
     expect night_heard(3, typing([(3, "think"), (0, "moon!"), (0, "hint"), (0, "?")])) == """
       Dad z.........  Once upon a time there was a small, brave mouse called Mabel.
       Dad z.........  She lived at the bottom of the garden, in an old boot.
@@ -1096,7 +1101,7 @@ test "the story copes with every visitor at once" with scenarios {
   swapped = `["hoard","receipts"],["fear","audit"],["snack","stapler"],["guide","towel"]`
   told = `["linda",true],["printer",true],["gary",true],["bus",true],["mat",false],["advice",false]`
   at_home(() => {
-    save_two_nights(swapped, told)
+    write_file(save_file, memory_with(9, swapped, told))
     expect run_command("ours") == CommandResult { stdout: every_visitor_bytes.utf8_lossy() }
   })
 }
@@ -1104,11 +1109,8 @@ test "the story copes with every visitor at once" with scenarios {
 test "once the last ending has been heard, there's no hint of another" with scenarios {
   the_others = `"lodger","shepherd","all_clear","airmail","last_bus","downhill","refund"`
   at_home(() => {
-    write_file(
-      save_file,
-      `{"nights":4,"agreed":{"swapped":[],"told":[]},"endings":[` + the_others + `]}`,
-    )
-    expect night_heard(8, up_to_goodnight + "\n").ends_with("""
+    write_file(save_file, memory_with(nights: 4, endings: the_others))
+    expect night_heard(8, up_to_goodnight + enters(1)).ends_with("""
       Dad zzzzzzz...  'Goodnight, moon,' she said. 'Goodnight, dragon.'
       Dad zzzzzzz...  The end.
 
