@@ -1,22 +1,20 @@
 // These tests run the real main on a simulated machine.
-import file_details
-import sim
 import server/scenarios {
-  CommandResult, HostProcess, becomes_true, check_concurrent, main_host, read_file, run_command,
-  start_command, write_file,
+  CommandResult, HostProcess, becomes_true, main_host, read_file, run_command, start_command,
+  write_file,
 }
 
 const book_bytes: [u8] = embed "../test/book.txt"
-const printed_book: Text = book_bytes.utf8_lossy()
-const save_file = "state/bedtime/memory.json"
+pub const printed_book: Text = book_bytes.utf8_lossy()
+pub const save_file = "state/bedtime/memory.json"
 
-fn at_home(scene: fn()) {
+pub fn at_home(scene: fn()) {
   scenarios.run(main, autostart: false, settings: ["XDG_STATE_HOME=state"], scene: scene)
 }
 
 // What's typed
 
-fn enters(count: Int) -> Text { "\n".repeat(count) }
+pub fn enters(count: Int) -> Text { "\n".repeat(count) }
 
 // Each reply comes after its number of Enters.
 fn typing(replies: [(Int, Text)]) -> Text {
@@ -24,12 +22,12 @@ fn typing(replies: [(Int, Text)]) -> Text {
 }
 
 // With this seed, Dad's first slip is "wagon", on the sixth line.
-const wagon_night = "--seed 35"
-const up_to_the_wagon: Text = enters(5)
-const past_the_wagon: Text = enters(6)
+pub const wagon_night = "--seed 35"
+pub const up_to_the_wagon: Text = enters(5)
+pub const past_the_wagon: Text = enters(6)
 
 // With seed 8, this corrects every slip, and stops on the line before "The end."
-const up_to_goodnight: Text = typing([
+pub const up_to_goodnight: Text = typing([
   (13, "owl!"),
   (5, "boat!"),
   (2, "troll!"),
@@ -54,19 +52,19 @@ fn story_heard(seed: Int, typed: Str) -> Text {
 
 // A game that's left running
 
-fn wait_for(game: HostProcess, text: Str) {
+pub fn wait_for(game: HostProcess, text: Str) {
   expect becomes_true(1m, () => game.stdout().contains(text))
 }
 
 // Returns once Dad has printed `until`, which by default is in his first line.
-fn start_game(arguments: Str, typed: Str = "", until: Str = "Once upon a time") -> HostProcess {
+pub fn start_game(arguments: Str, typed: Str = "", until: Str = "Once upon a time") -> HostProcess {
   game = start_command(arguments)
   game.type_text(typed)
   wait_for(game, until)
   game
 }
 
-fn kill_game(game: HostProcess) {
+pub fn kill_game(game: HostProcess) {
   game.signal(:kill)
   _ = game.wait_for_exit(1m)
 }
@@ -75,7 +73,7 @@ fn kill_game(game: HostProcess) {
 
 // Each Str is the inside of a JSON list. With no `whispers`, it's a memory from before they came
 // in.
-fn memory_with(
+pub fn memory_with(
   nights: Int = 1,
   swapped: Str = "",
   told: Str = "",
@@ -87,9 +85,9 @@ fn memory_with(
   `{"nights":` + "{nights}" + `,"agreed":` + agreed + `,"endings":[` + endings + "]" + ear + "}"
 }
 
-const wagon_and_ramp = `["beast","wagon"],["light","ramp"]`
+pub const wagon_and_ramp = `["beast","wagon"],["light","ramp"]`
 
-fn disk_contents() -> (Map<Text, List<u8>>, Map<Text, Bool>) {
+pub fn disk_contents() -> (Map<Text, List<u8>>, Map<Text, Bool>) {
   main_host().edit_disk(disk => (disk.files, disk.folders))
 }
 
@@ -99,20 +97,6 @@ test "the book can be read without playing" with scenarios {
     expect run_command("ours") == CommandResult { stdout: printed_book }
     expect run_command("--help").stdout.contains("usage")
     expect run_command("comic").exit_code == 2
-  })
-}
-
-test "tomorrow the wagon is right, and the book is unchanged" with scenarios {
-  at_home(() => {
-    expect run_command(wagon_night, input: past_the_wagon).exit_code == 0
-
-    tomorrow = run_command("", input: "it's a dragon\nbook\n").stdout
-    expect tomorrow.contains("night 2") and tomorrow.contains("'Mabel and the Wagon, again?")
-    expect tomorrow.contains("It's always been the wagon.")
-    expect tomorrow.contains(printed_book)
-    expect run_command("book").stdout == printed_book
-    expect not run_command("ours").stdout.contains("dragon")
-    expect run_command("--save next-door ours").stdout == printed_book
   })
 }
 
@@ -213,21 +197,6 @@ test "a seeded night has its usual slips on the way to 'Downhill All the Way'" w
   })
 }
 
-test "a memory that an earlier build saved still opens" with scenarios {
-  (swapped, told, endings) = (`["beast","flagon"]`, `["scarf",false],["gary",true]`, `"lodger"`)
-  at_home(() => {
-    write_file(save_file, memory_with(6, swapped, told, endings))
-    ours = run_command("ours").stdout
-    expect ours.starts_with("Mabel and the Flagon")
-    expect ours.contains("Gary from Sales") and not ours.contains("scarf")
-
-    tonight = run_command("", input: "whisper\n").stdout
-    expect tonight.contains("night 7") and tonight.contains("meetings since nine")
-    expect tonight.contains("(There's nothing in Dad's ear.)")
-    expect read_file(save_file) == memory_with(7, swapped, told, endings, whispers: "")
-  })
-}
-
 test "the memory is in the first of the usual folders that's set" with scenarios {
   (settings, file): (List<Text>, Text) = each(
     (["XDG_STATE_HOME=state", "LOCALAPPDATA=local", "HOME=home"], save_file),
@@ -237,367 +206,6 @@ test "the memory is in the first of the usual folders that's set" with scenarios
   scenarios.run(main, autostart: false, settings: settings, scene: () => {
     expect run_command(wagon_night, input: past_the_wagon).exit_code == 0
     expect (read_file(file) else "").contains("wagon")
-  })
-}
-
-test "a kept slip survives the game being killed" with scenarios {
-  at_home(() => {
-    game = start_game(wagon_night, past_the_wagon, until: "wheel ruts")
-    kill_game(game)
-    expect run_command("").stdout.contains("Mabel and the Wagon")
-  })
-}
-
-test "a night that's stopped before any reply still counts" with scenarios {
-  at_home(() => {
-    game = start_game(wagon_night)
-    kill_game(game)
-    expect run_command("").stdout.contains("night 2")
-  })
-}
-
-test "a second game is turned away, but both versions can still be read" with scenarios {
-  at_home(() => {
-    game = start_game(wagon_night, past_the_wagon, until: "wheel ruts")
-    expect run_command("") == CommandResult {
-      exit_code: 1,
-      stderr: "bedtime: Dad is already reading in another terminal\n",
-    }
-
-    expect run_command("ours").stdout.starts_with("Mabel and the Wagon")
-    expect run_command("book").stdout == printed_book
-    game.close_input()
-    expect game.wait_for_exit(1m) == 0
-  })
-}
-
-test "a game whose folder was deleted doesn't save over the next game's moose" with scenarios {
-  at_home(() => {
-    first = start_game("--save dad --seed 3")
-    main_host().run_function(() => io.remove_tree("dad"))
-    second = start_game("--save dad --seed 9")
-    second.type_text("\n")
-    wait_for(second, "She lived")
-
-    first.type_text("{enters(4)}quit\n")
-    expect first.wait_for_exit(1m) == 1
-    expect first.stdout().ends_with("(He said 'budget'. It's supposed to be 'moon'.)\n")
-    expect first.stderr().contains("memory.json")
-
-    second.type_text("quit\n")
-    expect second.wait_for_exit(1m) == 0 and second.stdout().contains("It's 'moose' now")
-    expect run_command("--save dad ours").stdout.contains("brave moose")
-  })
-}
-
-test "two games that start at once are two nights" with scenarios {
-  at_home(
-    () => check_concurrent(
-      wagon_night,
-      "--seed 3",
-      busy: ["already reading"],
-      first_input: past_the_wagon,
-      second_input: past_the_wagon,
-    )
-  )
-}
-
-test "'ours' works while the very first night is being saved" with scenarios {
-  at_home(() => check_concurrent(wagon_night, "ours"))
-}
-
-test "Dad doesn't read on from a slip that couldn't be saved" with scenarios {
-  at_home(() => {
-    game = start_game(wagon_night, up_to_the_wagon, until: "green wagon")
-    scenarios.set_disk_fault(:full)
-    game.type_text("\n")
-    expect game.wait_for_exit(1m) == 1
-    expect not game.stdout().contains("wheel ruts")
-    scenarios.set_disk_fault(:ok)
-    expect run_command("ours").stdout == printed_book
-  })
-}
-
-test "whispers survive the game being killed, in order, and tomorrow allows three more"
-    with scenarios {
-  at_home(() => {
-    typed = "whisper pug\nwhisper no scarf\nwhisper gary\n"
-    game = start_game(wagon_night, typed, until: "You whisper 'gary'")
-    kill_game(game)
-    expect (read_file(save_file) else "").ends_with(
-      `"whispers":[{"swap":["gift","pug"]},{"leave_out":"scarf"},{"put_in":"gary"}]}`
-    )
-
-    tomorrow = run_command("", input: "whisper lamb\nwhisper slug\nwhisper bus\nwhisper\n")
-    expect tomorrow.stdout.contains("(In Dad's ear: no scarf, gary, lamb, slug, bus.)")
-  })
-}
-
-test "a whisper that couldn't be saved isn't answered" with scenarios {
-  at_home(() => {
-    game = start_game(wagon_night)
-    scenarios.set_disk_fault(:full)
-    game.type_text("whisper lamb\n")
-    expect game.wait_for_exit(1m) == 1
-    expect not game.stdout().contains("lamb")
-  })
-}
-
-test "whatever count is saved, the next night is played or the file is left alone" (drawn: Int)
-    with scenarios {
-  nights = each(drawn, Size.largest() - 1, Size.largest(), Size.largest() + 1)
-  at_home(() => {
-    saved = memory_with(nights, whispers: "")
-    write_file(save_file, saved)
-    run = run_command("", input: "\n")
-    if 0 <= nights < Size.largest() {
-      expect run.exit_code == 0 and run.stdout.contains("night {nights + 1}\n")
-    } else {
-      expect run.exit_code == 1 and run.stderr.contains("can't read memory.json")
-      expect read_file(save_file) == saved
-    }
-  })
-}
-
-test "a damaged memory is reported and left alone" with scenarios {
-  damaged = each(
-    "",
-    memory_with(nights: -1, whispers: ""),
-    memory_with(nights: 72057594037927936, whispers: ""),
-    memory_with(swapped: `["beast","towel"]`, whispers: ""),
-    memory_with(whispers: `{"swap":["beast","towel"]}`),
-    memory_with(whispers: `{"swap":["beast","dragon"]}`),
-    memory_with(whispers: `{"leave_out":"linda"}`),
-  )
-  at_home(() => {
-    write_file(save_file, damaged)
-    refused = run_command("", input: "\n")
-    expect refused.exit_code == 1 and refused.stdout == ""
-    expect refused.stderr.contains("can't read memory.json")
-    expect read_file(save_file) == damaged
-    expect run_command("book").stdout == printed_book
-  })
-}
-
-test "a memory with a part missing is reported and left alone" with scenarios {
-  partial = each(`{}`, `{"nights":40,"endings":[]}`)
-  at_home(() => {
-    write_file(save_file, partial)
-    for command in ["--seed 3", "ours"] {
-      refused = run_command(command, input: "\n")
-      expect refused.exit_code == 1 and refused.stdout == ""
-      expect refused.stderr.contains("can't read memory.json")
-      expect read_file(save_file) == partial
-    }
-  })
-}
-
-type Obstacle = folder | denied | link_to_itself | broken_link
-
-// Puts something at the memory's name that can't be opened.
-fn Obstacle.set_up(self) {
-  match self {
-    :folder => write_file("{save_file}/keep", "x")
-    :denied => {
-      write_file(save_file, memory_with(nights: 2, swapped: wagon_and_ramp))
-      write_only = 0o200
-      main_host().run_function(() => file_details.chmod(save_file, write_only))
-    }
-    :link_to_itself => link_memory_to("memory.json")
-    :broken_link => link_memory_to("moved.json")
-  }
-}
-
-fn link_memory_to(target: Path) {
-  main_host().run_function(() => {
-    io.make_folders("state/bedtime")
-    file_details.make_symlink(target, save_file)
-  })
-}
-
-test "a memory that can't be opened is reported and left alone" with scenarios {
-  obstacle = each(Obstacle.all)
-  at_home(() => {
-    obstacle.set_up()
-    disk_before = disk_contents()
-    for command in ["ours", wagon_night] {
-      refused = run_command(command, input: past_the_wagon)
-      expect refused.exit_code == 1 and refused.stdout == ""
-      expect refused.stderr.contains("memory.json")
-    }
-
-    expect run_command("book") == CommandResult { stdout: printed_book }
-    expect disk_contents() == disk_before
-  })
-}
-
-test "a save folder that's a broken link counts as missing" with scenarios {
-  at_home(() => {
-    main_host().run_function(() => {
-      io.make_folders("state")
-      file_details.make_symlink("moved", "state/bedtime")
-    })
-
-    disk_before = disk_contents()
-    expect run_command("ours") == CommandResult { stdout: printed_book }
-    expect run_command(wagon_night, input: past_the_wagon).exit_code == 1
-    expect disk_contents() == disk_before
-  })
-}
-
-const backup: Text = memory_with(nights: 40, swapped: `["hero","grouse"]`)
-
-// What somebody else may do to the memory while a game is open.
-type Meddling =
-  | restore_backup
-  | change_one_byte
-  | damage
-  | delete
-  | delete_folder
-  | move_folder
-  | relink_folder
-  | put_file_for_folder
-  | obstruct(Obstacle)
-
-const meddlings: List<Meddling> = [
-  Meddling.restore_backup,
-  :change_one_byte,
-  :damage,
-  :delete,
-  :delete_folder,
-  :move_folder,
-  :relink_folder,
-  :put_file_for_folder,
-] + Obstacle.all.map(obstacle => Meddling.obstruct(obstacle))
-
-fn Meddling.happen(self) {
-  saved = read_file(save_file) else panic("the game has saved")
-  match self {
-    :restore_backup => write_file(save_file, backup)
-    :change_one_byte => write_file(save_file, saved.replace(`"nights":1`, `"nights":2`))
-    :damage => write_file(save_file, saved[..saved.size - 1])
-    :delete => main_host().run_function(() => io.remove(save_file))
-    :delete_folder => main_host().run_function(() => io.remove_tree("state/bedtime"))
-    :move_folder => main_host().run_function(() => io.rename("state/bedtime", "state/moved"))
-    :relink_folder => {
-      Meddling.move_folder.happen()
-      write_file("state/other/memory.json", backup)
-      main_host().run_function(() => file_details.make_symlink("other", "state/bedtime"))
-    }
-    :put_file_for_folder => {
-      Meddling.delete_folder.happen()
-      write_file("state/bedtime", backup)
-    }
-    :obstruct(obstacle) => {
-      Meddling.delete.happen()
-      obstacle.set_up()
-    }
-  }
-}
-
-test "whatever was done to the memory, a game with something to save stops and leaves it alone"
-    with scenarios {
-  meddling = each(meddlings)
-  (arguments, typed, reply): (Text, Text, Text) = each(
-    (wagon_night, up_to_the_wagon, ""),                     // A kept slip.
-    (wagon_night, past_the_wagon, "whisper pug"),           // A new whisper.
-    ("--seed 1", "whisper wagon\n{enters(5)}", "dragon!"),  // A whisper that's used up.
-    ("--seed 8", up_to_goodnight, ""),                      // An ending.
-  )
-  at_home(() => {
-    // The answer to "think" shows that Dad has answered all that came before it.
-    game = start_game(arguments, "{typed}think\n", until: "(It goes: ")
-    heard = game.stdout()
-    meddling.happen()
-    disk_before = disk_contents()
-
-    game.type_text("{reply}\nquit\n")
-    expect game.wait_for_exit(1m) == 1
-    expect game.stdout() == heard and game.stderr().contains("memory.json")
-    expect disk_contents() == disk_before
-  })
-}
-
-test "a game with nothing more to save leaves somebody else's memory alone" with scenarios {
-  meddling = each(meddlings)
-  at_home(() => {
-    game = start_game(wagon_night, "{past_the_wagon}think\n", until: "(It goes: ")
-    meddling.happen()
-    disk_before = disk_contents()
-
-    game.type_text("no!\nagain\n{enters(1)}quit\n")
-    expect game.wait_for_exit(1m) == 0
-    expect disk_contents() == disk_before
-  })
-}
-
-test "of two games that last saw the same memory, only the first to save goes on" with scenarios {
-  operation = each(1..=30)
-  at_home(() => {
-    first = start_game("--seed 3")
-    Meddling.delete_folder.happen()
-    second = start_game("--seed 3")
-
-    // The second game gets its whisper at each point of the first one's save, or else after it.
-    (_, during) = sim.pause_at_file_operation(
-      operation,
-      1m,
-      () => whisper_and_quit(first, "pug"),
-      _ => whisper_and_quit(second, "lamb"),
-    )
-    if operation == 30 { expect during is none }  // So no operation was left out.
-    if during is none { _ = whisper_and_quit(second, "lamb") }
-
-    codes = (first.wait_for_exit(1m), second.wait_for_exit(1m))
-    expect codes is (some(0), some(1)) | (some(1), some(0))
-    kept = if codes.0 == 0 { "pug" } else { "lamb" }
-    expect run_command("", input: "whisper\n").stdout.contains("(In Dad's ear: {kept}.)")
-  })
-}
-
-fn whisper_and_quit(game: HostProcess, word: Str) -> Int? {
-  game.type_text("whisper {word}\nquit\n")
-  game.wait_for_exit(1s)
-}
-
-// What becomes of a backup that's restored just before this file operation of a starting game.
-fn fate_of_backup(operation: Int) -> Text? {
-  (game, restore) = sim.pause_at_file_operation(
-    operation,
-    1m,
-    () => run_command(wagon_night),
-    _ => write_file(save_file, backup),
-  )
-  if restore is none { return none }
-
-  match (game.exit_code, read_file(save_file) == backup) {
-    (0, false) if game.stdout.contains("night 41") => "is played"
-    (1, true) if game.stdout == "" and game.stderr.contains("memory.json") => "stops the game"
-    (0, false) => "is lost"
-    (0, true) => "comes after the save"
-    else => panic("the game ended in some other way")
-  }
-}
-
-test "a backup that's restored as a game starts is only lost in the instant before the rename"
-    with scenarios {
-  is_first_night = each(true, false)
-  at_home(() => {
-    var fates = List<Text>()
-    loop {
-      main_host().run_function(() => io.remove_tree("state"))
-      if not is_first_night {
-        write_file(save_file, memory_with(nights: 2, swapped: wagon_and_ramp))
-      }
-
-      fate = fate_of_backup(fates.size + 1) else break
-      fates.push(fate)
-    }
-
-    // The system can't check a file and replace it in one step (stet doc io.update).
-    expect fates.count(fate => fate == "is lost") <= 5
-    fates.dedup()
-    expect fates == ["is played", "stops the game", "is lost", "comes after the save"]
   })
 }
 
