@@ -1,4 +1,4 @@
-import ./helpers { any_version, version_with }
+import ./helpers { any_version, first_changed_line, version_with }
 import ./reply { words_of }
 import ./slips { Slip }
 import ./story/story
@@ -6,22 +6,16 @@ import ./version { Change, Version, all_changes }
 import ./whisper { spelling }
 import ./words { vocabulary }
 
-// Returns a first night on which Dad has just said "wagon", and nothing else has been kept.
-fn at_the_wagon() -> Bedroom {
-  for seed in 0..1000 {
-    var room = Bedroom(Memory {}, random.new(seed))
-    for _ in 0..5 { _ = room.respond("") }
-    if room.reading().contains("green wagon") and room.memory() == Memory { nights: 1 } {
-      return room
-    }
-  }
-
-  panic("Dad never says wagon")
-}
-
 fn after_listening(before: Memory, seed: Int, lines: Int) -> Bedroom {
   var room = Bedroom(before, random.new(seed))
   for _ in 0..lines { _ = room.respond("") }
+  room
+}
+
+// A first night on which Dad has just said "wagon", and nothing else has been kept.
+fn at_the_wagon() -> Bedroom {
+  room = after_listening(Memory {}, 35, 5)
+  expect room.reading().contains("green wagon") and room.memory() == Memory { nights: 1 }
   room
 }
 
@@ -29,6 +23,35 @@ fn at_linda() -> Bedroom {
   room = after_listening(Memory {}, 155, 13)
   expect room.night.slip?.change == :put_in(:linda)
   room
+}
+
+// The start of a night, with any version and any workday.
+fn any_night(seed: Int) -> Bedroom {
+  Bedroom(Memory { nights: seed.floor_mod(4), agreed: any_version(seed) }, random.new(seed))
+}
+
+// The room after each line of a drawn night.
+fn moments_of_a_night(seed: Int) -> List<Bedroom> {
+  var room = any_night(seed)
+  var moments = List<Bedroom>()
+  while not room.is_over() {
+    moments.push(room)
+    _ = room.respond("")
+  }
+
+  moments
+}
+
+// What would be printed for this reply, and how the night would then stand.
+fn Bedroom.effect_of(self, typed: Str) -> (Text, Memory, Size, Slip?) {
+  var room = copy self
+  reply = room.respond(typed)
+  (reply, room.memory(), room.night.at, room.night.slip)
+}
+
+// The reply that corrects Dad's slip, which is the agreed word or else "no".
+fn Bedroom.correction(self) -> Str {
+  if @night.slip?.change is some(:swap(role, _)) { @night.agreed.word(role) } else { "no" }
 }
 
 test "a slip that's let pass is in the very next line" {
@@ -129,26 +152,6 @@ test "'skip it' sends Linda home" {
   expect room.memory().agreed == version_with([])
 }
 
-// The room after each line of a drawn night.
-fn moments_of_a_night(seed: Int) -> List<Bedroom> {
-  var room =
-    Bedroom(Memory { nights: seed.floor_mod(4), agreed: any_version(seed) }, random.new(seed))
-  var moments = List<Bedroom>()
-  while not room.is_over() {
-    moments.push(room)
-    _ = room.respond("")
-  }
-
-  moments
-}
-
-// What would be printed for this reply, and how the night would then stand.
-fn Bedroom.effect_of(self, typed: Str) -> (Text, Memory, Size, Slip?) {
-  var room = copy self
-  reply = room.respond(typed)
-  (reply, room.memory(), room.night.at, room.night.slip)
-}
-
 fn any_spelling(phrase: Str, edit rng: Rng) -> Text {
   apostrophes = ["'", "’", "‘", ""]
   var typed = ""
@@ -211,8 +214,7 @@ test "on any slip, Enter keeps it, and 'no!' or the right word takes it back" (s
     agreed = room.night.agreed
     expect room.effect_of("").1.agreed == agreed.after(change)
 
-    correction = if change is :swap(role, _) { agreed.word(role) } else { "no" }
-    (_, remembered, at, waiting) = room.effect_of("{correction}!")
+    (_, remembered, at, waiting) = room.effect_of("{room.correction()}!")
     expect remembered.agreed == agreed and at == room.night.at and waiting is none
   }
 }
@@ -368,14 +370,8 @@ test "a long answer to a whisper is wrapped like any other aside" {
 
 test "on any line, a whisper neither corrects it nor lets it pass" (seed: Int, noise: Text) {
   for before in moments_of_a_night(seed) {
-    correction = if before.night.slip?.change is some(:swap(role, _)) {
-      before.night.agreed.word(role)
-    } else {
-      "no"
-    }
-
     var room = copy before
-    rests: List<Text> = ["", correction, "yes", "quit", "pug", "no scarf", noise]
+    rests: List<Text> = ["", before.correction(), "yes", "quit", "pug", "no scarf", noise]
     for rest in rests {
       expect room.respond("whisper {rest}").starts_with("    (")
       expect room.night.agreed == before.night.agreed and room.reading() == before.reading()
@@ -411,8 +407,7 @@ test "a word that replaces the one that Dad has just said waits for another nigh
 
 test "until Dad makes a whispered slip, the night goes as it would have" (seed: Int) {
   var rng = random.new(seed)
-  before = Memory { nights: seed.floor_mod(4), agreed: any_version(seed) }
-  var quiet = Bedroom(before, random.new(seed)), room = Bedroom(before, random.new(seed))
+  var quiet = any_night(seed), room = any_night(seed)
   while not room.is_over() {
     _ = room.respond("whisper {spelling(all_changes[rng.below(all_changes.size)])}")
     printed = room.respond("")
@@ -438,12 +433,7 @@ fn line_for(change: Change, night: Night) -> Int? {
 
   if origin is some(:work(day)) and day != night.today { return none }
 
-  changed = story.tell(night.agreed.after(change))
-  for at, line in story.tell(night.agreed) {
-    if line != changed[at] { return at }
-  }
-
-  none
+  first_changed_line(story.tell(night.agreed), story.tell(night.agreed.after(change)))
 }
 
 fn alters(change: Change, ours: Version) -> Bool { ours.after(change).changes_since(ours).size > 0 }
@@ -549,8 +539,7 @@ test "Dad can doze off on the way back, and then no ending counts" {
 }
 
 test "an 'again' that Dad can't go back for makes no difference to the night" (seed: Int) {
-  before = Memory { nights: seed.floor_mod(4), agreed: any_version(seed) }
-  var quiet = Bedroom(before, random.new(seed)), room = Bedroom(before, random.new(seed))
+  var quiet = any_night(seed), room = any_night(seed)
   var printed = room.opening()
   while not room.is_over() {
     if room.night.at == 0 or room.night.slip is not none {
@@ -568,8 +557,7 @@ test "however Dad is sent to sleep, the advice goes by whether a slip was let pa
 ) {
   slips_to_keep = each(0, 1, 3)
   var rng = random.new(seed), kept = 0, last = ""
-  var room =
-    Bedroom(Memory { nights: seed.floor_mod(4), agreed: any_version(seed) }, random.new(seed))
+  var room = any_night(seed)
   while not room.is_over() {
     if room.night.slip is none {
       goes_back = room.night.lines_left() <= 2 or rng.below(3) == 0

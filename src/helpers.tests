@@ -13,3 +13,17 @@ pub fn any_version(seed: Int) -> Version {
   count = rng.below(all_changes.size)
   version_with(rng.sample(all_changes, count))
 }
+
+// The first line that differs, or none if they're the same.
+pub fn first_changed_line(lines: [Text], changed: [Text]) -> Int? {
+  if changed == lines { return none }
+  var at = 0
+  while changed[at] == lines[at] { at += 1 }
+  at
+}
+
+pub const not_letters = ascii_set_where(c => not c.is_letter())
+
+pub fn words_in(text: Str) -> List<Text> {
+  text.split_in(not_letters).filter(word => not word.is_empty()).map(word => "{word}")
+}

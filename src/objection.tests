@@ -1,5 +1,5 @@
 import random
-import ./helpers { any_version, version_with }
+import ./helpers { any_version, first_changed_line, version_with }
 import ./story/story { tell }
 
 fn beast(word: Str) -> Change { :swap(:beast, word) }
@@ -194,10 +194,7 @@ test "reciting the agreed line puts any slip right" (seed: Int) {
   agreed = any_version(seed)
   lines = tell(agreed)
   for change in version.all_changes {
-    changed = tell(agreed.after(change))
-    if changed == lines { continue }
-    var at = 0
-    while changed[at] == lines[at] { at += 1 }
+    at = first_changed_line(lines, tell(agreed.after(change))) else continue
     expect Objection(lines[at]).judge(agreed, change, lines[at]) == :right
   }
 }

@@ -1,4 +1,4 @@
-import ./helpers { any_version, version_with }
+import ./helpers { any_version, first_changed_line, version_with }
 
 const beast_line = 5
 
@@ -22,9 +22,7 @@ test "whatever was kept, Dad's eye can stray back to the page" {
   for change in all_changes {
     ours = version_with([change])
     undoing = Version.book().changes_since(ours).first() else continue
-    lines = tell(ours)
-    var at = 0
-    while lines[at] == book[at] { at += 1 }
+    at = first_changed_line(book, tell(ours)) else panic("every change to the book shows")
     expect possible(ours, at, :accounts).has(Slip { change: undoing, cause: :page })
   }
 }
@@ -36,9 +34,7 @@ test "a swapped word is spoken in the first line that it alters, in place of the
   lines = tell(agreed)
   for word in vocabulary {
     changed = tell(agreed.after(:swap(word.role, word.text)))
-    if changed == lines { continue }
-    var at = 0
-    while changed[at] == lines[at] { at += 1 }
+    at = first_changed_line(lines, changed) else continue
     expect changed[at] == lines[at].replace(" {agreed.word(word.role)}", " {word.text}")
   }
 }

@@ -1,6 +1,6 @@
 // Holds the story's text, in many versions, to the list in test/consequences.txt.
 import random
-import /src/helpers { any_version }
+import /src/helpers { any_version, words_in }
 import /src/version { Passage, Version, all_changes }
 import /src/words { Role, vocabulary }
 import ./plot { Plot }
@@ -41,12 +41,6 @@ fn holds(condition: Str, facts: Set<Text>) -> Bool {
     choices => choices.split('/')
       .any(name => facts.has(name.trim_prefix("-")) != name.starts_with("-"))
   )
-}
-
-const not_letters = ascii_set_where(c => not c.is_letter())
-
-fn words_in(text: Str) -> List<Text> {
-  text.split_in(not_letters).filter(word => not word.is_empty()).map(word => "{word}")
 }
 
 // The spaces at each end make `contains` match whole words.

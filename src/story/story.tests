@@ -1,28 +1,23 @@
 import /src/version { Change, all_changes }
 import /src/words { role_of }
-import /src/helpers { any_version, version_with }
+import /src/helpers { any_version, not_letters, version_with, words_in }
 
 fn text_with(changes: [Change]) -> Text { tell(version_with(changes)).join("\n") }
 
-const not_letters = ascii_set_where(c => c is not 'a'..='z')
-
-fn words_in(version: Version) -> Set<Text> {
-  text = tell(version).join(" ").lower_ascii()
-  var found = Set<Text>()
-  for word in text.split_in(not_letters) { found.add(word) }
-  found
+fn words_told(version: Version) -> Set<Text> {
+  Set.of(words_in(tell(version).join(" ").lower_ascii()))
 }
 
 test "no scene ever uses a word that has been swapped out" (seed: Int) {
   ours = any_version(seed)
-  for word in words_in(ours) {
+  for word in words_told(ours) {
     if role_of(word) is some(role) { expect ours.word(role) == word }
   }
 }
 
 test "a visitor, or the scarf, is only mentioned if it has come into the story" (seed: Int) {
   ours = any_version(seed)
-  mentioned = words_in(ours)
+  mentioned = words_told(ours)
   for passage in [version.Passage.linda, :printer, :gary, :bus, :scarf] {
     expect mentioned.has(passage.name) == ours.tells(passage)
   }
