@@ -18,11 +18,6 @@ pub data Memory {
 
 pub Memory is Json { is_saved = true }
 
-// Every memory that the game has written has these, so Memory's defaults mustn't stand in for them.
-data RequiredParts { nights: RawJson, agreed: RawJson, endings: RawJson }
-
-RequiredParts is Json
-
 // What's written tonight is what's read tomorrow.
 pub fn reads_back(memory: Memory) -> Bool {
   claim succeeds and result
@@ -34,6 +29,8 @@ pub data Unreadable { reason: json.Error }
 
 // A memory that was loaded or saved, and what the file held then.
 pub type Stored { pub readonly memory: Memory, file: Snapshot }
+
+fn file_in(folder: Path) -> Path { "{folder}/memory.json" }
 
 pub fn load(folder: Path) -> Stored {
   // Dad remembers just what was read. He only starts afresh if there was nothing there to read.
@@ -47,25 +44,42 @@ pub fn load(folder: Path) -> Stored {
         and result.file.bytes is none)
   }
 
-  // A broken link is there, though it reads as missing. Looking before the read keeps a first save
-  // by another game from being taken for one.
-  file: Path = "{folder}/memory.json"
-  is_there = io.exists(file)
-  saved = io.read(file) catch problem {
-    if problem.reason is :missing and not is_there {
-      return Stored { memory: Memory {}, file: Snapshot { bytes: none } }
-    }
+  saved = read_if_there(file_in(folder))
+    else return Stored { memory: Memory {}, file: Snapshot { bytes: none } }
+  Stored { memory: decode(saved), file: Snapshot { bytes: saved } }
+}
 
+// Returns none only if nothing has this name. A broken link is there, though it reads as missing.
+fn read_if_there(file: Path) -> List<u8>? {
+  // Looking before the read keeps a first save by another game from being taken for a broken link.
+  is_there = io.exists(file)
+  io.read(file) catch problem {
+    if problem.reason is :missing and not is_there { return none }
     fail problem
   }
+}
 
+fn decode(saved: [u8]) -> Memory {
   memory = json.decode_saved<Memory>(saved) catch reason { fail Unreadable { reason } }
-  _ = json.decode<RequiredParts>(saved) catch reason { fail Unreadable { reason } }
+  check_required_parts(saved)
+
+  // Tonight is counted as one more, which has to fit in a Size too.
   if memory.nights == Size.largest() {
     fail Unreadable { reason: json.Error { path: "", reason: "the count of nights is too large" } }
   }
 
-  Stored { memory, file: Snapshot { bytes: saved } }
+  memory
+}
+
+// Every memory that the game has written has these.
+data RequiredParts { nights: RawJson, agreed: RawJson, endings: RawJson }
+
+RequiredParts is Json
+
+// Memory's defaults would stand in for a missing part, and taking them away would need a new
+// version of the saved type. So the bytes are decoded a second time, just to see what's there.
+fn check_required_parts(saved: [u8]) {
+  _ = json.decode<RequiredParts>(saved) catch reason { fail Unreadable { reason } }
 }
 
 // Fails, and writes nothing, unless the file is still as it was when `over` was loaded or saved.
@@ -81,6 +95,6 @@ pub fn save(folder: Path, memory: Memory, over: Stored) -> Stored {
   }
 
   bytes = json.encode(memory).into_bytes()
-  over.file.replace_if_unchanged("{folder}/memory.json", bytes)
+  over.file.replace_if_unchanged(file_in(folder), bytes)
   Stored { memory, file: Snapshot { bytes } }
 }
