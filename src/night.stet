@@ -118,11 +118,9 @@ pub fn Night.let_pass(edit self) {
   claim @has_kept_a_slip == (old @has_kept_a_slip or old @slip is not none)
   claim @has_gone_back == old @has_gone_back
 
-  // The story now has this line just as it was heard, and every earlier line as it was.
+  // The story now has this line just as it was heard. No other line that she has heard tonight has
+  // changed, and he doesn't slip on one.
   claim tell(@agreed)[old @at] == (old self).spoken_line()
-  claim tell(@agreed)[..old @at] == tell(old @agreed)[..old @at]
-
-  // Nor has any other line that she has heard tonight changed, and he doesn't slip on one.
   claim tell(@agreed)[..old @furthest] == tell(old @agreed)[..old @furthest]
   claim if @at <= old @furthest { @slip is none }
 
@@ -226,9 +224,7 @@ pub spec fn Night.is_put_right_from(self, earlier: Night) -> Bool {
 pub fn Night.correct(edit self, objection: Objection) -> Verdict {
   claim result == objection.judge(old @agreed, (old @slip)?.change, (old self).agreed_line())
 
-  // No correction changes the agreed version, or loses Dad's place.
-  claim identical(@agreed, old @agreed) and @at == old @at
-
+  // Either way, the agreed version and Dad's place stay as they were.
   claim if result is :right { @is_put_right_from(old self) } else { identical(self, old self) }
 
   verdict = objection.judge(@agreed, @slip?.change, @agreed_line())

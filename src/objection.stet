@@ -181,6 +181,8 @@ pub fn Objection.judge(self, agreed: Version, slip: Change?, line: Str) -> Verdi
   change = slip else return if @is_complaint() { :no_slip } else { :chatter }
   is_right = match change {
     :swap(role, _) => @asks_for(agreed.word(role))
+    // `wants_back` gives the same for any reply. The claim about "no" needs this arm, since its
+    // proof can't tell that a reply with a "no" in it is never just "skip it".
     :leave_out(_) if @has_word("no") => true
     :leave_out(_) if @is_skip_it() => return :chatter  // He has already done as she asks.
     :leave_out(passage) => @wants_back(passage, line)
