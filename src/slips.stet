@@ -2,7 +2,7 @@
 import random { Rng }
 import ./story/story { tell }
 import ./version { Change, Version, all_changes }
-import ./words { Origin, Workday, vocabulary }
+import ./words { Origin, Workday, origin_of, vocabulary }
 
 pub const asleep = 1000
 pub type Sleepiness = Int where 0 <= it <= asleep
@@ -29,10 +29,6 @@ pub fn first_shows_at(agreed: [Text], changed: [Text], at: Size) -> Bool {
     and at < changed.size
     and changed[at] != agreed[at]
     and changed[..at] == agreed[..at]
-}
-
-fn origin_of(text: Str) -> Origin {
-  vocabulary.first_where(word => word.text == text)?.origin else panic("not one of Dad's words")
 }
 
 fn cause_of_saying(origin: Origin, today: Workday) -> Cause? {

@@ -196,12 +196,18 @@ fn Role.words(self) -> List<Word> {
 
 pub const vocabulary: List<Word> = Role.all.flat_map(role => role.words())
 
-pub fn role_of(text: Str) -> Role? { vocabulary.first_where(word => word.text == text)?.role }
+fn look_up(text: Str) -> read Word? { vocabulary.first_where(word => word.text == text) }
+
+pub fn role_of(text: Str) -> Role? { look_up(text)?.role }
+
+pub fn origin_of(text: Str) -> Origin { look_up(text)?.origin else panic("not one of Dad's words") }
 
 // The word that the child means, who may add an "s" to it or drop one.
 pub fn story_word(text: Str) -> Word? {
   vocabulary.first_where(word => word.text.trim_suffix("s") == text.trim_suffix("s"))
 }
+
+pub fn capitalized(word: Str) -> Text { word[..1].upper_ascii() + word[1..] }
 
 test "no word belongs to two roles" {
   for word in vocabulary { expect role_of(word.text) == word.role }

@@ -1,7 +1,6 @@
 // The second half of the story, from the beast's front door to Mabel's bed.
+import /src/words { capitalized }
 import ./plot { Plot }
-
-pub fn capitalized(word: Str) -> Text { word[..1].upper_ascii() + word[1..] }
 
 pub fn at_the_door(plot: Plot, edit lines: List<Text>) {
   Plot { hero, prize, beast, doorbell, hoard, .. } = plot

@@ -1,6 +1,7 @@
 // Tells the story, as it goes in any version.
 import /src/version { Version }
-import ./cave { capitalized }
+import /src/words { capitalized }
+import ./cave
 import ./journey
 import ./plot { Plot }
 
